@@ -1,0 +1,63 @@
+// Breaks a phrase into lines, and groups them into cues.
+
+// The lines of one cue.
+pub data Caption { lines: List<Text> }
+
+// Whether the caption has one or two lines, and none of more than `max_chars` characters.
+pub spec fn fits(caption: Caption, max_chars: Int) -> Bool {
+  1 <= caption.lines.size <= 2 and every line in caption.lines { line.char_count() <= max_chars }
+}
+
+pub fn Caption.word_count(self) -> Int { @lines.sum(line => line.count(" ") + 1) }
+
+// Returns none if a word is too long for a line.
+pub fn captions(words: [Text], max_chars: Size) -> List<Caption>? {
+  claim if result is some(found) {
+    every caption in found { fits(caption, max_chars) }
+  }
+
+  lines = try wrap_evenly(words, max_chars)
+  var paired = List<Caption>()
+  for pair in lines.chunks(2) { paired.push(Caption { lines: copy pair }) }
+  paired
+}
+
+// Narrows the lines for as long as that doesn't add one, so that no word is left dangling.
+fn wrap_evenly(words: [Text], max_chars: Size) -> List<Text>? {
+  claim if result is some(found) {
+    every line in found { line.char_count() <= max_chars }
+  }
+
+  var lines = try wrap(words, max_chars)
+  while lines.size > 1 {
+    widest = lines.map(line => line.char_count()).max() else panic("there are lines")
+    narrower = wrap(words, widest - 1) else break
+    if narrower.size > lines.size { break }
+    lines = narrower
+  }
+
+  lines
+}
+
+// Puts as many words on each line as will fit.
+fn wrap(words: [Text], width: Int) -> List<Text>? {
+  claim if result is some(found) {
+    every line in found { line.char_count() <= width }
+  }
+
+  var lines = List<Text>()
+  for word in words {
+    if word.char_count() > width { return none }
+    if lines.last() is some(line) {
+      longer = "{line} {word}"
+      if longer.char_count() <= width {
+        lines[lines.size - 1] = longer
+        continue
+      }
+    }
+
+    lines.push(word)
+  }
+
+  lines
+}
