@@ -7,8 +7,9 @@ pub const max_ms = 100 * 60 * 60 * 1000 - 1
 // A time in the film, or a length of time, in milliseconds.
 pub type Ms = Int where 0 <= it <= max_ms
 
+pub type Thousandths = Decimal(3)
+
 // Words per second. Any faster, and a word would take less than the millisecond that a cue needs.
-type Thousandths = Decimal(3)
 pub type Rate = Thousandths where 0.001 <= it <= 1000
 
 // A place in a range, from its low end at 0 to its high end at `top_level`.

@@ -1,0 +1,100 @@
+// A subtitle track, which times each cue that's added to it.
+import ./layout { Caption }
+import ./ranges { Ms, Pacing, Rate, TimeRange }
+import ./tempo { Tempo }
+
+pub data Cue { start: Ms, end: Ms, caption: Caption }
+
+// What the user asked of the track.
+pub data Limits { film_length: Ms, max_chars: Size, pacing: Pacing }
+
+pub type Track { pub readonly limits: Limits, pub readonly cues: List<Cue> = [] }
+  // No two cues overlap.
+  claim every later in 0..@cues.size {
+    every earlier in 0..later { @cues[earlier].end <= @cues[later].start }
+  }
+  claim every cue in @cues { cue.start < cue.end <= @limits.film_length }
+  claim every cue in @cues { layout.fits(cue.caption, @limits.max_chars) }
+  claim every cue in @cues { keeps_rate(cue, @limits.pacing) }
+  claim every at in 1..@cues.size { keeps_pause(@cues[at - 1], @cues[at], @limits.pacing) }
+
+// Whether the cue's words per second are in range, give or take half a millisecond of its length.
+spec fn keeps_rate(cue: Cue, pacing: Pacing) -> Bool {
+  half_ms = 2 * (cue.end - cue.start)
+  scaled_words = 2_000_000 * cue.caption.word_count()
+  (half_ms - 1) * pacing.rate.low.units <= scaled_words <= (half_ms + 1) * pacing.rate.high.units
+}
+
+spec fn keeps_pause(cue: Cue, next: Cue, pacing: Pacing) -> Bool {
+  gap = next.start - cue.end
+  if cue.ends_sentence() {
+    pacing.sentence_pause.low <= gap <= pacing.sentence_pause.high
+  } else {
+    pacing.pause.low <= gap <= pacing.pause.high
+  }
+}
+
+// Every gap after a sentence is longer than every gap inside one, anywhere in the track.
+pub proof fn sentence_ends_pause_longer(track: Track, after_end: Size, inside: Size) {
+  require after_end + 1 < track.cues.size, track.cues[after_end].ends_sentence()
+  require inside + 1 < track.cues.size, not track.cues[inside].ends_sentence()
+  claim track.cues[after_end + 1].start - track.cues[after_end].end
+    > track.cues[inside + 1].start - track.cues[inside].end
+}
+
+// This goes by the text, as a tool that reads the track has to.
+pub fn Cue.ends_sentence(self) -> Bool {
+  claim result
+    == (@caption.lines.last() is some(line)
+      and (line.ends_with(".") or line.ends_with("?") or line.ends_with("!")))
+
+  line = @caption.lines.last() else return false
+  line.bytes.last() is some('.' | '?' | '!')
+}
+
+pub fn Track.new(limits: Limits) -> Track {
+  claim result.limits == limits and result.cues.is_empty()
+
+  Track { limits }
+}
+
+// Adds all of the captions, or returns false and adds none if they'd run past the end of the film.
+pub fn Track.add_all(edit self, captions: [Caption], tempo: Tempo) -> Bool {
+  proved require every caption in captions { layout.fits(caption, @limits.max_chars) }
+  claim @limits == old @limits
+
+  size_before = @cues.size
+  for caption in captions {
+    if not @add(caption, tempo) {
+      @cues.truncate(size_before)
+      return false
+    }
+  }
+
+  true
+}
+
+fn Track.add(edit self, caption: Caption, tempo: Tempo) -> Bool {
+  proved require layout.fits(caption, @limits.max_chars)
+  claim @limits == old @limits
+
+  start = Ms.of(@next_start(tempo)) else return false
+  rate = @limits.pacing.rate.at(tempo.rate_level(start))
+  end = start + speaking_ms(caption.word_count(), rate)
+  if end > @limits.film_length { return false }
+  @cues.push(Cue { start, end, caption })
+  true
+}
+
+// The film opens as if a sentence had just ended.
+fn Track.next_start(self, tempo: Tempo) -> Int {
+  pacing = @limits.pacing
+  last = @cues.last() else return pacing.sentence_pause.at(tempo.pause_level(0))
+  pause = if last.ends_sentence() { pacing.sentence_pause } else { pacing.pause }
+  last.end + pause.at(tempo.pause_level(last.end))
+}
+
+// How long the words take to say, to the nearest millisecond.
+fn speaking_ms(word_count: Int, rate: Rate) -> Int {
+  (2_000_000 * word_count + rate.units) / (2 * rate.units)
+}

@@ -1,0 +1,45 @@
+import random
+import ./ranges { RateRange }
+
+// Each range holds one value, so the tempo makes no difference.
+fn steady_track(film_length: Ms, rate: Rate = 2) -> Track {
+  pacing = Pacing {
+    rate: RateRange { low: rate, high: rate },
+    pause: TimeRange { low: 100, high: 100 },
+    sentence_pause: TimeRange { low: 700, high: 700 },
+  }
+
+  Track(Limits { film_length, max_chars: 42, pacing })
+}
+
+fn Track.say(edit self, lines: [Str]) -> Bool {
+  var rng = random.new(1)
+  @add_all(lines.map(line => Caption { lines: [line] }), Tempo(edit rng, 60_000))
+}
+
+fn Track.times(self) -> List<(Int, Int)> { @cues.map(cue => (Int(cue.start), Int(cue.end))) }
+
+test "a cue lasts as long as its words take, and a sentence's end gets the longer pause" {
+  var track = steady_track(60_000)
+  expect track.say(["Wait for me,", each("please.", "please?", "please!"), "No way."])
+  expect track.times() == [(700, 2200), (2300, 2800), (3500, 4500)]
+}
+
+test "a cue's length is rounded to the nearest millisecond" {
+  var track = steady_track(60_000, rate: 3)
+  expect track.say(["One", "two three."])
+  expect track.times() == [(700, 1033), (1133, 1800)]
+}
+
+test "a cue may end just as the film does" {
+  var track = steady_track(1200)
+  expect track.say(["Yes."])
+  expect track.times() == [(700, 1200)]
+}
+
+test "a sentence that runs past the end of the film is left out whole" {
+  var track = steady_track(2999)
+  expect track.say(["Yes."])
+  expect not track.say(["Well,", "no."])
+  expect track.times() == [(700, 1200)]
+}
