@@ -1,0 +1,56 @@
+// The word list that sentences are drawn from.
+import random
+import unicode
+
+// Everyday words, with the commonest repeated so that they're drawn more often.
+pub const built_in: Str = embed "words.txt"
+
+pub type Vocabulary { words: List<Text> } where words.size > 0
+
+pub table Fault     | message: Str {
+  control_character | "has a control character"
+  timing_arrow      | "has -->, which would be read as a cue's timing"
+  ends_sentence     | "would look like the end of a sentence"
+  too_long          | "is too long for a line, with a punctuation mark after it"
+}
+
+pub type Error = no_words | bad_word(line_number: Int, word: Text, fault: Fault)
+
+// Reads words that are separated by spaces or line breaks.
+pub fn Vocabulary.parse(text: Str, max_chars: Size) -> Vocabulary {
+  var words = List<Text>()
+  for index, line in text.trim_prefix("\u{feff}").lines() {
+    for word in unicode.words(line) {
+      if fault_in(word, max_chars) is some(fault) { fail Error.bad_word(index + 1, word, fault) }
+      words.push(word)
+    }
+  }
+
+  if words.is_empty() { fail Error.no_words }
+  Vocabulary { words }
+}
+
+pub fn Vocabulary.draw(self, edit rng: random.Rng) -> Text { @words[rng.below(@words.size)] }
+
+fn fault_in(word: Str, max_chars: Size) -> Fault? {
+  if word.chars.any(c => unicode.category(c) is :control) { return :control_character }
+  if word.contains("-->") { return :timing_arrow }
+  if looks_like_sentence_end(word) { return :ends_sentence }
+  if word.char_count() >= max_chars { return :too_long }
+  none
+}
+
+// Quotes and brackets after the mark don't hide it, so this looks at all that follows the letters.
+fn looks_like_sentence_end(word: Str) -> Bool {
+  (_, tail) =
+    unicode.split_suffix_where(word, c => not unicode.is_letter(c) and not unicode.is_digit(c))
+  tail.chars.any(c => is_sentence_mark(c))
+}
+
+// Pairs of a first and a last code point, for the full stops and like marks of every script.
+const sentence_marks: List<Int> =
+  unicode.property_ranges("Sentence_Terminal") else panic("Unicode has it")
+
+fn is_sentence_mark(c: Char) -> Bool {
+  c == '…' or sentence_marks.chunks(2).any(range => range[0] <= Int(c) <= range[1])
+}
