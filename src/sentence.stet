@@ -1,0 +1,57 @@
+// Makes up sentences. They mean nothing, but have the lengths and punctuation of speech.
+import random
+import unicode
+import ./vocabulary { Vocabulary }
+
+// A comma follows each phrase but the last, which gets the end mark.
+pub type Sentence { phrases: List<List<Text>>, end_mark: Text }
+
+// How often a sentence has 1, 2 or 3 phrases, and a phrase has 1 to 14 words.
+const phrase_count_weights = [62.0, 29.0, 9.0]
+
+const word_count_weights = [
+  3.0, 6.0, 9.0, 12.0, 13.0, 12.0, 11.0, 9.0, 7.0, 6.0, 4.0, 3.0, 3.0, 2.0,
+]
+
+const end_marks: List<Text> = [".", "?", "!"]
+const end_mark_weights = [70.0, 21.0, 9.0]
+
+pub fn Sentence.draw(edit rng: random.Rng, vocabulary: Vocabulary) -> Sentence {
+  var phrases = List<List<Text>>()
+  for _ in 0..=draw_index(edit rng, phrase_count_weights) {
+    word_count = 1 + draw_index(edit rng, word_count_weights)
+    phrases.push(List.filled_by(word_count, _ => vocabulary.draw(edit rng)))
+  }
+
+  Sentence { phrases, end_mark: end_marks[draw_index(edit rng, end_mark_weights)] }
+}
+
+fn draw_index(edit rng: random.Rng, weights: [F64]) -> Int {
+  rng.weighted(weights) else panic("the weights are positive")
+}
+
+// The words of each phrase as they're shown, with a capital and punctuation.
+pub fn Sentence.written(self) -> List<List<Text>> {
+  var phrases = copy @phrases
+  phrases[0][0] = capitalized(phrases[0][0])
+  for at, edit phrase in phrases {
+    phrase[phrase.size - 1] += if at == @phrases.size - 1 { @end_mark } else { "," }
+  }
+
+  phrases
+}
+
+// Returns the sentence without its last word, or none if that's its only word.
+pub fn Sentence.shortened(self) -> Sentence? {
+  var phrases = copy @phrases
+  last = phrases.size - 1
+  _ = phrases[last].pop()
+  if phrases[last].is_empty() { phrases.truncate(last) }
+  if phrases.is_empty() { none } else { Sentence { phrases, end_mark: @end_mark } }
+}
+
+// One character stays one character, even ß, so a word that fitted on a line still does.
+fn capitalized(word: Str) -> Text {
+  (first, size) = word.bytes.decode_char(0) else panic("no word is empty")
+  "{unicode.title_char(first)}{word[size..]}"
+}

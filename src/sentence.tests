@@ -1,0 +1,29 @@
+fn Sentence.shown(self) -> Text { @written().map(phrase => phrase.join(" ")).join(" ") }
+
+fn question() -> Sentence {
+  Sentence { phrases: [["well", "now"], ["why"]], end_mark: "?" }
+}
+
+test "a sentence gets a capital, commas and an end mark" {
+  expect question().shown() == "Well now, why?"
+}
+
+test "a shortened sentence keeps its end mark" {
+  expect question().shortened()?.shown() == "Well now?"
+  expect question().shortened()?.shortened()?.shown() == "Well?"
+  expect question().shortened()?.shortened()?.shortened() is none
+}
+
+test "capitals aren't just for ASCII" {
+  expect ["été", "да", "ßa", "'tis", "猫"].map(word => capitalized(word))
+    == ["Été", "Да", "ßa", "'tis", "猫"]
+}
+
+test "sentences vary in length and in how they end" {
+  vocabulary = Vocabulary.parse("a", 42)
+  var rng = random.new(1)
+  sentences = List.filled_by(300, _ => Sentence.draw(edit rng, vocabulary).shown())
+  expect sentences.has("A.") and sentences.any(text => text.words().count() > 20)
+  end_mark = each(".", "?", "!")
+  expect sentences.any(text => text.ends_with(end_mark))
+}
