@@ -1,0 +1,45 @@
+// Fills a film with dialogue.
+import random
+import ./layout { Caption }
+import ./sentence { Sentence }
+import ./tempo { SceneLength, Tempo }
+import ./track { Limits, Track }
+import ./vocabulary { Vocabulary }
+
+pub data Film { seed: u64, scene_length: SceneLength, limits: Limits }
+
+// Fails if the word list can't be used. The track is empty if the film has no time for a word.
+// With no ports, there's no clock or outside randomness that could make two runs differ.
+pub fn generate(film: Film, word_list: Str) -> Track uses nothing {
+  claim if succeeds { result.limits == film.limits }
+
+  vocabulary = Vocabulary.parse(word_list, film.limits.max_chars)
+  var rng = random.new(film.seed), spoken = Track(film.limits)
+  pace = Tempo(edit rng, film.scene_length)
+  while say(edit spoken, Sentence.draw(edit rng, vocabulary), pace) {}
+  spoken
+}
+
+// Adds as much of the sentence as the film has time for, and returns false if that's none of it.
+fn say(edit spoken: Track, take whole: Sentence, pace: Tempo) -> Bool {
+  claim spoken.limits == old spoken.limits
+
+  var shown = whole
+  while not spoken.add_all(captions_of(shown, spoken.limits.max_chars), pace) {
+    shown = shown.shortened() else return false
+  }
+
+  true
+}
+
+// Each phrase starts a new cue, so pauses fall at the commas.
+fn captions_of(shown: Sentence, max_chars: Size) -> List<Caption> {
+  claim every caption in result { layout.fits(caption, max_chars) }
+
+  var captions = List<Caption>()
+  for phrase in shown.written() {
+    captions.append(layout.captions(phrase, max_chars) else panic("the vocabulary's words fit"))
+  }
+
+  captions
+}

@@ -1,0 +1,64 @@
+import ./ranges { Ms, Pacing, RateRange, TimeRange }
+import ./track { Cue }
+
+const minute = 60_000
+
+fn film_of(seed: u64, film_length: Ms, max_chars: Size = 42) -> Film {
+  pacing = Pacing {
+    rate: RateRange { low: 2, high: 4 },
+    pause: TimeRange { low: 100, high: 400 },
+    sentence_pause: TimeRange { low: 500, high: 2000 },
+  }
+
+  Film { seed, scene_length: 2 * minute, limits: Limits { film_length, max_chars, pacing } }
+}
+
+fn cues_of(film: Film) -> List<Cue> { generate(film, vocabulary.built_in).cues }
+
+fn rate_of(cue: Cue) -> F64 {
+  1000.0 * F64(cue.caption.word_count()) / F64(cue.end - cue.start)
+}
+
+type ShortFilm = Ms where 2500 <= it <= 5 * minute
+
+test "dialogue runs to the end of the film, and finishes its sentence" (
+  seed: u64,
+  length: ShortFilm,
+) {
+  last = cues_of(film_of(seed, length)).last() else panic("there's time for a word")
+  expect last.ends_sentence()
+  expect length - last.end < 2000 + 500  // That's the longest pause, and the slowest word.
+}
+
+test "a film with no time for a word has no cues" { expect cues_of(film_of(1, 749)).is_empty() }
+
+test "the seed decides the track" {
+  expect cues_of(film_of(1, minute)) == cues_of(film_of(1, minute))
+  expect cues_of(film_of(1, minute)) != cues_of(film_of(2, minute))
+}
+
+test "the longest word allowed fits with its capital and its mark" (seed: u64) {
+  spoken = generate(film_of(seed, minute, max_chars: 5), "ßeta ǆepa ﬁlms")
+  expect spoken.cues.all(cue => cue.caption.lines.all(line => 4 <= line.char_count() <= 5))
+}
+
+test "the cues' rate drifts over its range, without jumping" {
+  cues = cues_of(film_of(u64(each(0..5)), 90 * minute))
+  expect cues.any(cue => rate_of(cue) < 2.4) and cues.any(cue => rate_of(cue) > 3.6)
+  for at in 1..cues.size {
+    // The range is 2 words per second wide, so this allows 3% of it for each second.
+    seconds = F64(cues[at].start - cues[at - 1].start) / 1000.0
+    expect (rate_of(cues[at]) - rate_of(cues[at - 1])).abs() < 0.06 * seconds
+  }
+}
+
+test "both kinds of pause are shorter where the speech is quicker" {
+  cues = cues_of(film_of(u64(each(0..5)), 90 * minute))
+  for at in 1..cues.size {
+    cue = cues[at - 1]
+    gap = cues[at].start - cue.end
+    middle = if cue.ends_sentence() { 1250 } else { 250 }
+    if rate_of(cue) > 3.5 { expect gap < middle }
+    if rate_of(cue) < 2.5 { expect gap > middle }
+  }
+}
