@@ -33,7 +33,7 @@ fn say(edit spoken: Track, take whole: Sentence, pace: Tempo) -> Bool {
 }
 
 // Each phrase starts a new cue, so pauses fall at the commas.
-fn captions_of(shown: Sentence, max_chars: Size) -> List<Caption> {
+fn captions_of(shown: Sentence, max_chars: Int) -> List<Caption> {
   claim every caption in result { layout.fits(caption, max_chars) }
 
   var captions = List<Caption>()

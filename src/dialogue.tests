@@ -3,7 +3,7 @@ import ./track { Cue }
 
 const minute = 60_000
 
-fn film_of(seed: u64, film_length: Ms, max_chars: Size = 42) -> Film {
+fn film_of(seed: u64, film_length: Ms, max_chars: Int = 42) -> Film {
   pacing = Pacing {
     rate: RateRange { low: 2, high: 4 },
     pause: TimeRange { low: 100, high: 400 },

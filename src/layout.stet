@@ -11,7 +11,7 @@ pub spec fn fits(caption: Caption, max_chars: Int) -> Bool {
 pub fn Caption.word_count(self) -> Int { @lines.sum(line => line.count(" ") + 1) }
 
 // Returns none if a word is too long for a line.
-pub fn captions(words: [Text], max_chars: Size) -> List<Caption>? {
+pub fn captions(words: [Text], max_chars: Int) -> List<Caption>? {
   claim if result is some(found) {
     every caption in found { fits(caption, max_chars) }
   }
@@ -23,7 +23,7 @@ pub fn captions(words: [Text], max_chars: Size) -> List<Caption>? {
 }
 
 // Narrows the lines for as long as that doesn't add one, so that no word is left dangling.
-fn wrap_evenly(words: [Text], max_chars: Size) -> List<Text>? {
+fn wrap_evenly(words: [Text], max_chars: Int) -> List<Text>? {
   claim if result is some(found) {
     every line in found { line.char_count() <= max_chars }
   }

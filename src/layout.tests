@@ -1,5 +1,5 @@
 // Shows the layout with / between lines and | between cues.
-fn laid_out(phrase: Str, max_chars: Size) -> Text? {
+fn laid_out(phrase: Str, max_chars: Int) -> Text? {
   found = try captions(phrase.words().map(word => Text(word)), max_chars)
   found.map(caption => caption.lines.join("/")).join("|")
 }

@@ -6,7 +6,7 @@ import ./tempo { Tempo }
 pub data Cue { start: Ms, end: Ms, caption: Caption }
 
 // What the user asked of the track.
-pub data Limits { film_length: Ms, max_chars: Size, pacing: Pacing }
+pub data Limits { film_length: Ms, max_chars: Int, pacing: Pacing }
 
 pub type Track { pub readonly limits: Limits, pub readonly cues: List<Cue> = [] }
   // No two cues overlap.

@@ -17,7 +17,7 @@ pub table Fault     | message: Str {
 pub type Error = no_words | bad_word(line_number: Int, word: Text, fault: Fault)
 
 // Reads words that are separated by spaces or line breaks.
-pub fn Vocabulary.parse(text: Str, max_chars: Size) -> Vocabulary {
+pub fn Vocabulary.parse(text: Str, max_chars: Int) -> Vocabulary {
   var words = List<Text>()
   for index, line in text.trim_prefix("\u{feff}").lines() {
     for word in unicode.words(line) {
@@ -32,7 +32,7 @@ pub fn Vocabulary.parse(text: Str, max_chars: Size) -> Vocabulary {
 
 pub fn Vocabulary.draw(self, edit rng: random.Rng) -> Text { @words[rng.below(@words.size)] }
 
-fn fault_in(word: Str, max_chars: Size) -> Fault? {
+fn fault_in(word: Str, max_chars: Int) -> Fault? {
   if word.chars.any(c => unicode.category(c) is :control) { return :control_character }
   if word.contains("-->") { return :timing_arrow }
   if looks_like_sentence_end(word) { return :ends_sentence }

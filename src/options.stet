@@ -1,0 +1,46 @@
+// The command line. The comments on `Options` are the text of --help.
+import cli
+import ./dialogue { Film }
+import ./ranges { Ms, Pacing, RateRange, TimeRange }
+import ./track { Limits }
+
+// Generates a SubRip test track whose speaking rate and pauses drift smoothly over a film.
+pub data Options {
+  seed: u64 = 1,  // the same seed and options give the same files
+  length: Length = 10m,  // the film's length, such as 1h30m
+  words: cli.File?,  // the word list, in UTF-8 (default: everyday English)
+  rate: RateRange = RateRange { low: 1.8, high: 3.8 },  // words per second within a cue
+  pause: TimeRange = TimeRange { low: 80, high: 400 },  // the gap between cues in a sentence
+  sentence_pause: TimeRange = TimeRange { low: 600, high: 2400 },  // the gap after a sentence
+  scene_length: Length = 2m,  // about how long the pace takes to drift from busy to quiet
+  max_chars: MaxChars = 42,  // the most characters on a line
+  out: cli.File?,  // where to save the track (default: print it)
+}
+  where pause.high < sentence_pause.low,
+    "the shortest --sentence-pause must be above the longest --pause"
+
+pub Options is cli.Cli {
+  rate as "--rate LOW..HIGH",
+  pause as "--pause LOW..HIGH",
+  sentence_pause as "--sentence-pause LOW..HIGH",
+  out as "-o --out FILE"
+}
+
+pub type Length = Duration where is_length(it), "must be whole milliseconds, above 0 and below 100h"
+pub type MaxChars = Int where it >= 2, "must be at least 2, for a letter and a full stop"
+
+fn is_length(duration: Duration) -> Bool { ranges.whole_ms(duration) is some(ms) and ms > 0 }
+
+pub fn Options.film(self) -> Film {
+  claim result.seed == @seed and result.limits.max_chars == @max_chars
+  claim result.limits.film_length == @length.ms()
+  claim result.limits.pacing
+    == Pacing { rate: @rate, pause: @pause, sentence_pause: @sentence_pause }
+
+  pacing = Pacing { rate: @rate, pause: @pause, sentence_pause: @sentence_pause }
+  Film {
+    seed: @seed,
+    scene_length: @scene_length.ms(),
+    limits: Limits { film_length: @length.ms(), max_chars: @max_chars, pacing },
+  }
+}
