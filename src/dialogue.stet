@@ -1,12 +1,13 @@
 // Fills a film with dialogue.
 import random
 import ./layout { Caption }
+import ./scenes { Schedule }
 import ./sentence { Sentence }
 import ./tempo { SceneLength, Tempo }
 import ./track { Limits, Track }
 import ./vocabulary { Vocabulary }
 
-pub data Film { seed: u64, scene_length: SceneLength, limits: Limits }
+pub data Film { seed: u64, scene_length: SceneLength, schedule: Schedule, limits: Limits }
 
 // Fails if the word list can't be used. The track is empty if the film has no time for a word.
 // With no ports, there's no clock or outside randomness that could make two runs differ.
@@ -15,7 +16,7 @@ pub fn generate(film: Film, word_list: Str) -> Track uses nothing {
 
   vocabulary = Vocabulary.parse(word_list, film.limits.max_chars)
   var rng = random.new(film.seed), spoken = Track(film.limits)
-  pace = Tempo(edit rng, film.scene_length)
+  pace = Tempo(edit rng, film.scene_length, film.schedule)
   while say(edit spoken, Sentence.draw(edit rng, vocabulary), pace) {}
   spoken
 }

@@ -10,7 +10,8 @@ fn film_of(seed: u64, film_length: Ms, max_chars: Int = 42) -> Film {
     sentence_pause: TimeRange { low: 500, high: 2000 },
   }
 
-  Film { seed, scene_length: 2 * minute, limits: Limits { film_length, max_chars, pacing } }
+  limits = Limits { film_length, max_chars, pacing }
+  Film { seed, scene_length: 2 * minute, schedule: Schedule([], [], film_length), limits }
 }
 
 fn cues_of(film: Film) -> List<Cue> { generate(film, vocabulary.built_in).cues }

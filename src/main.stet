@@ -12,10 +12,9 @@ type Failure = refused(Text) | write_failed(Text)
 
 fn run(options: Options) {
   refuse_same_file(options.out, options.words, "--out and --words")
-  spoken = dialogue.generate(
-    options.film(),
-    read_word_list(options.words),
-  ) catch vocabulary.Error(e) {
+  film = options.film() catch e { fail Failure.refused(e.message) }
+  word_list = read_word_list(options.words)
+  spoken = dialogue.generate(film, word_list) catch e {
     fail Failure.refused(match e {
       :no_words => "the word list has no words"
       :bad_word(line, word, fault) => "\"{word}\", on line {line} of the word list, {fault.message}"

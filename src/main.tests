@@ -128,6 +128,27 @@ test "options that can't make a track are refused" with scenarios {
   })
 }
 
+test "marked scenes set the pace of the file's cues" with scenarios {
+  with_tool(() => {
+    run = run_command("--length 6m --rate 1..5 --busy 0s..2m --quiet 2m..4m --busy 4m..1h")
+    for cue in read_cues(run.stdout) {
+      ms_per_word = (cue.end - cue.start) / cue.lines.join(" ").words().count()
+      if 10_000 <= cue.start <= 110_000 or cue.start >= 250_000 { expect ms_per_word < 270 }
+      if 130_000 <= cue.start <= 230_000 { expect ms_per_word > 435 }
+    }
+  })
+}
+
+test "scenes that can't be played are refused" with scenarios {
+  with_tool(() => {
+    expect run_command("--busy 1m..3m --quiet 2m..4m")
+      == refusal("--busy and --quiet scenes can't overlap")
+    expect run_command("--busy 1m") == refusal("a --busy or --quiet scene must end after it starts")
+    expect run_command("--quiet 1h..2h")
+      == refusal("a --busy or --quiet scene must start before the film ends")
+  })
+}
+
 test "a word list that can't be used is refused" with scenarios {
   with_tool(() => {
     expect run_command("--words missing") == refusal("\"missing\": no such file or folder")

@@ -2,6 +2,7 @@
 import cli
 import ./dialogue { Film }
 import ./ranges { Ms, Pacing, RateRange, TimeRange }
+import ./scenes { Schedule }
 import ./track { Limits }
 
 // Generates a SubRip test track whose speaking rate and pauses drift smoothly over a film.
@@ -13,6 +14,8 @@ pub data Options {
   pause: TimeRange = TimeRange { low: 80, high: 400 },  // the gap between cues in a sentence
   sentence_pause: TimeRange = TimeRange { low: 600, high: 2400 },  // the gap after a sentence
   scene_length: Length = 2m,  // about how long the pace takes to drift from busy to quiet
+  busy: List<TimeRange>,  // a scene that's meant to feel busy, such as 2m..3m30s
+  quiet: List<TimeRange>,  // a scene that's meant to feel quiet
   max_chars: MaxChars = 42,  // the most characters on a line
   out: cli.File?,  // where to save the track (default: print it)
 }
@@ -23,6 +26,8 @@ pub Options is cli.Cli {
   rate as "--rate LOW..HIGH",
   pause as "--pause LOW..HIGH",
   sentence_pause as "--sentence-pause LOW..HIGH",
+  busy as "--busy FROM..TO",
+  quiet as "--quiet FROM..TO",
   out as "-o --out FILE"
 }
 
@@ -31,16 +36,21 @@ pub type MaxChars = Int where it >= 2, "must be at least 2, for a letter and a f
 
 fn is_length(duration: Duration) -> Bool { ranges.whole_ms(duration) is some(ms) and ms > 0 }
 
+// Fails if the scenes don't make a schedule.
 pub fn Options.film(self) -> Film {
-  claim result.seed == @seed and result.limits.max_chars == @max_chars
-  claim result.limits.film_length == @length.ms()
-  claim result.limits.pacing
-    == Pacing { rate: @rate, pause: @pause, sentence_pause: @sentence_pause }
+  claim if succeeds {
+    result.seed == @seed
+      and result.limits.max_chars == @max_chars
+      and result.limits.film_length == @length.ms()
+      and result.limits.pacing
+        == Pacing { rate: @rate, pause: @pause, sentence_pause: @sentence_pause }
+  }
 
   pacing = Pacing { rate: @rate, pause: @pause, sentence_pause: @sentence_pause }
   Film {
     seed: @seed,
     scene_length: @scene_length.ms(),
+    schedule: Schedule(@busy, @quiet, @length.ms()),
     limits: Limits { film_length: @length.ms(), max_chars: @max_chars, pacing },
   }
 }

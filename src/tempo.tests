@@ -1,8 +1,14 @@
+import ./ranges { TimeRange }
+
 const minute = 60_000
 
-fn tempo_of(seed: u64, scene_length: SceneLength = 2 * minute) -> Tempo {
+fn tempo_of(
+  seed: u64,
+  scene_length: SceneLength = 2 * minute,
+  schedule: Schedule? = none,
+) -> Tempo {
   var rng = random.new(seed)
-  Tempo(edit rng, scene_length)
+  Tempo(edit rng, scene_length, schedule else Schedule([], [], 0))
 }
 
 fn percent(level: Int) -> Int { level * 100 / top_level }
@@ -39,4 +45,53 @@ test "pauses are short when speech is quick, and long when it's slow" (seed: u64
 test "films open at different paces" {
   openings = List.filled_by(20, seed => percent(tempo_of(u64(seed)).rate_level(0)))
   expect openings.any(rate => rate < 35) and openings.any(rate => rate > 65)
+}
+
+// Minutes 1 to 3 are busy, and 3 to 5 are quiet.
+fn marked_tempo(seed: u64) -> Tempo {
+  busy = TimeRange { low: minute, high: 3 * minute }
+  quiet = TimeRange { low: 3 * minute, high: 5 * minute }
+  tempo_of(seed, schedule: Schedule([busy], [quiet], 10 * minute))
+}
+
+test "a busy scene is quick and a quiet one is slow, whatever the seed" (seed: u64) {
+  tempo = marked_tempo(seed)
+  for time in minute + 10_000..=3 * minute - 10_000 by 1000 {
+    expect percent(tempo.rate_level(time)) >= 68 and percent(tempo.pause_level(time)) <= 32
+    later = time + 2 * minute
+    expect percent(tempo.rate_level(later)) <= 32 and percent(tempo.pause_level(later)) >= 68
+  }
+}
+
+test "going straight from busy to quiet moves under 1% in a tenth of a second" (seed: u64) {
+  tempo = marked_tempo(seed)
+  for time in 0..6 * minute by 100 {
+    expect percent((tempo.rate_level(time + 100) - tempo.rate_level(time)).abs()) < 1
+    expect percent((tempo.pause_level(time + 100) - tempo.pause_level(time)).abs()) < 1
+  }
+}
+
+test "marked scenes leave the pace alone elsewhere" (seed: u64) {
+  times: List<Ms> = [0, minute - 10_000, 5 * minute + 10_000]
+  for time in times {
+    expect marked_tempo(seed).rate_level(time) == tempo_of(seed).rate_level(time)
+  }
+}
+
+type Brief = Int where 1 <= it <= 20
+
+test "short scenes back to back still give a level" (
+  seed: u64,
+  steps: List<(Brief, Bool)>,
+  length: Brief,
+) {
+  var busy = List<TimeRange>(), quiet = List<TimeRange>(), end: Ms = 0
+  for (size, is_busy) in steps {
+    span = TimeRange { low: end, high: end + size }
+    if is_busy { busy.push(span) } else { quiet.push(span) }
+    end = span.high
+  }
+
+  tempo = tempo_of(seed, 30 * length, Schedule(busy, quiet, end))
+  for time in 0..=end { expect 0 <= tempo.rate_level(time) <= top_level }
 }

@@ -1,5 +1,6 @@
 import random
 import ./ranges { RateRange }
+import ./scenes { Schedule }
 
 // Each range holds one value, so the tempo makes no difference.
 fn steady_track(film_length: Ms, rate: Rate = 2) -> Track {
@@ -14,7 +15,10 @@ fn steady_track(film_length: Ms, rate: Rate = 2) -> Track {
 
 fn Track.say(edit self, lines: [Str]) -> Bool {
   var rng = random.new(1)
-  @add_all(lines.map(line => Caption { lines: [line] }), Tempo(edit rng, 60_000))
+  @add_all(
+    lines.map(line => Caption { lines: [line] }),
+    Tempo(edit rng, 60_000, Schedule([], [], 60_000)),
+  )
 }
 
 fn Track.times(self) -> List<(Int, Int)> { @cues.map(cue => (Int(cue.start), Int(cue.end))) }
