@@ -1,0 +1,30 @@
+import ./layout { Caption }
+
+fn three_cues() -> List<Cue> {
+  [
+    Cue { start: 0, end: 1000, caption: Caption { lines: ["One two", "three four,"] } },
+    Cue { start: 1250, end: 2250, caption: Caption { lines: ["five six."] } },
+    Cue { start: 5250, end: 5750, caption: Caption { lines: ["Seven!"] } },
+  ]
+}
+
+fn pairs(points: [Point]) -> List<(F64, F64)> { points.map(point => (point.time_ms, point.value)) }
+
+test "a short window gives each cue's own rate" {
+  expect pairs(speaking_rate(three_cues(), 1)) == [(500.0, 4.0), (1750.0, 2.0), (5500.0, 2.0)]
+}
+
+test "a long window divides all of its words by all of their time" {
+  expect speaking_rate(three_cues(), 10_000).map(point => point.value) == [7.0 / 2.5]
+}
+
+test "the overall rate counts the pauses, and the silence at the end" {
+  expect overall_rate(three_cues(), 7250, 1).map(point => point.value) == [3.2, 0.5, 0.5]
+  expect overall_rate(three_cues(), 7000, 10_000).map(point => point.value) == [1.0]
+}
+
+test "the two kinds of pause are measured apart" {
+  expect pairs(pauses(three_cues(), :mid_sentence, 1)) == [(1000.0, 0.25)]
+  expect pairs(pauses(three_cues(), :after_sentence, 1)) == [(2250.0, 3.0)]
+  expect pauses(three_cues()[..1], :mid_sentence, 1).is_empty()
+}
