@@ -2,6 +2,7 @@
 import cli
 import io
 import system
+import ./chart
 import ./dialogue
 import ./options { Options }
 import ./subrip
@@ -12,6 +13,9 @@ type Failure = refused(Text) | write_failed(Text)
 
 fn run(options: Options) {
   refuse_same_file(options.out, options.words, "--out and --words")
+  refuse_same_file(options.chart, options.words, "--chart and --words")
+  refuse_same_file(options.chart, options.out, "--chart and --out")
+
   film = options.film() catch e { fail Failure.refused(e.message) }
   word_list = read_word_list(options.words)
   spoken = dialogue.generate(film, word_list) catch e {
@@ -26,6 +30,11 @@ fn run(options: Options) {
   }
 
   write(options.out?.path(), subrip.encode(spoken.cues))
+  if options.chart is some(file) {
+    // Two names for a new file can only be matched once it exists.
+    refuse_same_file(options.chart, options.out, "--chart and --out")
+    write(file.path(), chart.draw(film, spoken.cues))
+  }
 }
 
 fn read_word_list(file: cli.File?) -> Text {

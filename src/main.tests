@@ -61,6 +61,7 @@ test "the file keeps every rule, whatever the options" (request: Request) with s
   sentence_pause = longest_pause + 1 + request.pause_margin
   longest_gap = sentence_pause + request.sentence_pause_spread
   arguments = "--words words --seed {request.seed} --length {length}ms --scene-length 10s"
+    + " --chart pace.svg"
     + " --max-chars {request.max_chars} --rate {request.slowest}..{fastest}"
     + " --pause {request.shortest_pause}ms..{longest_pause}ms"
     + " --sentence-pause {sentence_pause}ms..{longest_gap}ms"
@@ -158,9 +159,27 @@ test "a word list that can't be used is refused" with scenarios {
   })
 }
 
-test "the track can't overwrite the word list" with scenarios {
+test "the chart is saved, and leaves the track as it was" with scenarios {
+  with_tool(() => {
+    expect run_command("--length 7s --chart pace.svg") == run_command("--length 7s")
+    svg = read_file("pace.svg") else panic("no chart was saved")
+    expect svg.starts_with("<svg ") and svg.ends_with("</svg>\n")
+    expect svg.contains("Seed 1: 16 words in 2 cues")
+  })
+}
+
+test "the chart can't overwrite the track, even a new one" with scenarios {
+  with_tool(() => {
+    expect run_command("-o film --chart ./film") == refusal("--chart and --out are the same file")
+    expect read_file("film") == run_command("").stdout
+  })
+}
+
+test "neither output can overwrite the word list" with scenarios {
   with_tool(() => {
     expect run_command("--words words -o ./words") == refusal("--out and --words are the same file")
+    expect run_command("--words words --chart words")
+      == refusal("--chart and --words are the same file")
     expect read_file("words") == "été no\nwhy\n"
   })
 }

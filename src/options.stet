@@ -18,6 +18,7 @@ pub data Options {
   quiet: List<TimeRange>,  // a scene that's meant to feel quiet
   max_chars: MaxChars = 42,  // the most characters on a line
   out: cli.File?,  // where to save the track (default: print it)
+  chart: cli.File?,  // where to save an SVG chart of its pace
 }
   where pause.high < sentence_pause.low,
     "the shortest --sentence-pause must be above the longest --pause"
@@ -28,6 +29,7 @@ pub Options is cli.Cli {
   sentence_pause as "--sentence-pause LOW..HIGH",
   busy as "--busy FROM..TO",
   quiet as "--quiet FROM..TO",
+  chart as "--chart FILE",
   out as "-o --out FILE"
 }
 

@@ -2,9 +2,10 @@
 # Runs the built program, $PROGRAM, on the longest film that it allows. It starts in an empty folder.
 set -eu
 
-"$PROGRAM" --seed 7 --length 99h59m59.999s -o first.srt
-"$PROGRAM" --seed 7 --length 99h59m59.999s > second.srt
+"$PROGRAM" --seed 7 --length 99h59m59.999s --chart first.svg -o first.srt
+"$PROGRAM" --seed 7 --length 99h59m59.999s --chart second.svg > second.srt
 cmp first.srt second.srt
+cmp first.svg second.svg
 
 # Checks the rules against the default options, reading the file a cue at a time.
 awk -v RS= -F '\n' '

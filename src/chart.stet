@@ -1,0 +1,159 @@
+// Draws a track's words per second over time as SVG, with its pauses below.
+import markup
+import ./axis { Tick }
+import ./dialogue { Film }
+import ./measure { Point }
+import ./scenes { Mood }
+import ./track { Cue }
+
+const width = 1100
+const height = 600
+const plot_left = 64.0
+const plot_width = 1000.0
+
+// How many points a line has at most, however long the film is.
+const most_points = 1000
+
+// The overall rate jumps at every pause, so it's averaged over several sentences.
+const most_overall_points = 150
+const shortest_overall_window_ms = 15_000
+
+data Series { name: Text, color: Text, points: List<Point> }
+
+// `highest` is the top of the range that was asked for, which the axis shows even if it's unused.
+data Panel { title: Text, top: F64, height: F64, highest: F64, series: List<Series> }
+
+pub fn draw(film: Film, cues: [Cue]) -> Text {
+  words = cues.sum(cue => cue.caption.word_count())
+  summary =
+    "Seed {film.seed}: {words.with_noun("word", "words")} in {cues.size.with_noun("cue", "cues")}"
+  panels = [rate_panel(film, cues), pause_panel(film, cues)].map(panel => draw_panel(panel, film))
+  svg: Html = """
+    <svg xmlns="http://www.w3.org/2000/svg" viewBox="0 0 {width} {height}" width="{width}" height="{height}" font-family="sans-serif" font-size="13" fill="#444">
+    <title>Dialogue pace. {summary}</title>
+    <rect width="{width}" height="{height}" fill="white"/>
+    <text x="{plot_left}" y="32" font-size="20" font-weight="bold" fill="#111">Dialogue pace</text>
+    <text x="{plot_left + plot_width}" y="32" text-anchor="end">{summary}</text>
+    {panels}</svg>
+
+    """
+
+  svg.xml()
+}
+
+fn window_ms(film: Film, point_count: Int) -> Int { film.limits.film_length / point_count + 1 }
+
+fn rate_panel(film: Film, cues: [Cue]) -> Panel {
+  speaking = measure.speaking_rate(cues, window_ms(film, most_points))
+  overall_window = max(window_ms(film, most_overall_points), shortest_overall_window_ms)
+  overall = measure.overall_rate(cues, film.limits.film_length, overall_window)
+  Panel {
+    title: "Words per second",
+    top: 80.0,
+    height: 270.0,
+    highest: F64(film.limits.pacing.rate.high.units) / 1000.0,
+    series: [
+      Series { name: "counting pauses", color: "#8fb3d9", points: overall },
+      Series { name: "while speaking", color: "#14508f", points: speaking },
+    ],
+  }
+}
+
+fn pause_panel(film: Film, cues: [Cue]) -> Panel {
+  window = window_ms(film, most_points)
+  after_sentence = measure.pauses(cues, :after_sentence, window)
+  mid_sentence = measure.pauses(cues, :mid_sentence, window)
+  Panel {
+    title: "Pauses, in seconds",
+    top: 420.0,
+    height: 140.0,
+    highest: F64(film.limits.pacing.sentence_pause.high) / 1000.0,
+    series: [
+      Series { name: "within a sentence", color: "#c98a1b", points: mid_sentence },
+      Series { name: "after a sentence", color: "#7a3b8f", points: after_sentence },
+    ],
+  }
+}
+
+// Where a panel's times and values go on the page.
+data Scale { film_length: F64, top_value: F64, top: F64, bottom: F64 }
+
+fn Scale.x(self, time_ms: F64) -> F64 { tenths(plot_left + plot_width * time_ms / @film_length) }
+
+fn Scale.y(self, value: F64) -> F64 { tenths(@bottom - (@bottom - @top) * value / @top_value) }
+
+fn tenths(pixels: F64) -> F64 { (pixels * 10.0).round() / 10.0 }
+
+fn draw_panel(panel: Panel, film: Film) -> Html {
+  // Rounding a very short cue to whole milliseconds can take its rate above the range.
+  var highest = panel.highest
+  for series in panel.series {
+    for point in series.points { highest = max(highest, point.value) }
+  }
+
+  ticks = axis.value_ticks(highest)
+  scale = Scale {
+    film_length: F64(film.limits.film_length),
+    top_value: ticks[ticks.size - 1].value,
+    top: panel.top,
+    bottom: panel.top + panel.height,
+  }
+
+  bands = film.schedule.scenes.map(scene => draw_scene(scene, scale))
+  values = ticks.map(tick => draw_value_tick(tick, scale))
+  times = axis.time_ticks(film.limits.film_length).map(tick => draw_time_tick(tick, scale))
+  lines = List.filled_by(panel.series.size, at => draw_series(panel.series[at], at, scale))
+  """
+    <text x="{plot_left}" y="{panel.top - 12.0}" font-weight="bold">{panel.title}</text>
+    {bands}{values}{times}{lines}
+    """
+}
+
+table shade(mood: Mood) -> Str {
+  :busy  => "#fde6dc"
+  :quiet => "#e2f2e8"
+}
+
+fn draw_scene(scene: scenes.Scene, scale: Scale) -> Html {
+  left = scale.x(F64(scene.span.low))
+  band_width = tenths(scale.x(min(F64(scene.span.high), scale.film_length)) - left)
+  label = if band_width >= 34.0 { scene.mood.name } else { "" }  // A narrower band has no room.
+  """
+    <rect x="{left}" y="{scale.top}" width="{band_width}" height="{scale.bottom - scale.top}" fill="{shade(scene.mood)}"/>
+    <text x="{tenths(left + band_width / 2.0)}" y="{scale.top + 14.0}" text-anchor="middle" font-size="12">{label}</text>
+
+    """
+}
+
+fn draw_value_tick(tick: Tick, scale: Scale) -> Html {
+  y = scale.y(tick.value)
+  """
+    <path d="M{plot_left} {y}h{plot_width}" stroke="black" stroke-opacity="0.12"/>
+    <text x="{plot_left - 8.0}" y="{y}" dy="4" text-anchor="end">{tick.label}</text>
+
+    """
+}
+
+fn draw_time_tick(tick: Tick, scale: Scale) -> Html {
+  x = scale.x(tick.value)
+  """
+    <path d="M{x} {scale.bottom}v5" stroke="#888"/>
+    <text x="{x}" y="{scale.bottom + 20.0}" text-anchor="middle">{tick.label}</text>
+
+    """
+}
+
+// Draws the line and its entry in the legend, whose places are counted from the right.
+fn draw_series(series: Series, place: Int, scale: Scale) -> Html {
+  if series.points.is_empty() { return "" }
+  points = series.points.map(point => "{scale.x(point.time_ms)},{scale.y(point.value)}").join(" ")
+  legend_x = plot_left + plot_width - 145.0 - 165.0 * F64(place)
+
+  // The segment of no length, h0, makes a single point show as a dot.
+  """
+    <path d="M{points}h0" fill="none" stroke="{series.color}" stroke-width="2" stroke-linejoin="round" stroke-linecap="round"/>
+    <path d="M{legend_x} {scale.top - 16.0}h20" stroke="{series.color}" stroke-width="3"/>
+    <text x="{legend_x + 26.0}" y="{scale.top - 12.0}">{series.name}</text>
+
+    """
+}

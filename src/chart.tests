@@ -1,0 +1,48 @@
+import ./layout { Caption }
+import ./ranges { Pacing, RateRange, TimeRange }
+import ./scenes { Schedule }
+import ./track { Limits }
+
+// A film of 10 seconds, so each is 100 pixels wide. The rate axis goes up to 4, and pauses to 2.
+fn short_film(quiet: [TimeRange] = []) -> Film {
+  pacing = Pacing {
+    rate: RateRange { low: 1, high: 4 },
+    pause: TimeRange { low: 0, high: 500 },
+    sentence_pause: TimeRange { low: 1000, high: 2000 },
+  }
+
+  limits = Limits { film_length: 10_000, max_chars: 42, pacing }
+  Film { seed: 9, scene_length: 1000, schedule: Schedule([], quiet, 10_000), limits }
+}
+
+fn cue(start: ranges.Ms, end: ranges.Ms, line: Str) -> Cue {
+  Cue { start, end, caption: Caption { lines: [line] } }
+}
+
+test "each line passes through what the cues measure" {
+  svg = draw(short_film(), [
+    cue(0, 1000, "A b c d,"),
+    cue(1500, 2500, "e f."),
+    cue(4500, 6500, "G h."),
+  ])
+  expect svg.contains(">Seed 9: 8 words in 3 cues<")
+  expect svg.contains(`d="M114,80 264,215 614,282.5h0" fill="none" stroke="#14508f"`)
+  expect svg.contains(`,296h0" fill="none" stroke="#8fb3d9"`)  // 0.8 words per second overall
+  expect svg.contains(`d="M164,525h0" fill="none" stroke="#c98a1b"`)
+  expect svg.contains(`d="M314,420h0" fill="none" stroke="#7a3b8f"`)
+}
+
+test "a marked scene is shaded, as far as the end of the film" {
+  svg = draw(short_film([TimeRange { low: 8000, high: 60_000 }]), [cue(0, 1000, "A.")])
+  expect svg.contains(`<rect x="864" y="80" width="200" height="270" fill="#e2f2e8"`)
+  expect svg.count(">quiet<") == 2
+}
+
+test "a track with no pauses has no legend for them" {
+  svg = draw(short_film(), [cue(0, 1000, "A.")])
+  expect svg.contains("1 word in 1 cue<") and not svg.contains("a sentence")
+}
+
+test "the axis grows to hold a rate above the range" {
+  expect draw(short_film(), [cue(0, 200, "A.")]).contains(`d="M74,80h0"`)
+}
