@@ -12,3 +12,18 @@
 4. No line is longer than the character limit, and no cue has more than two lines.
 5. The pace stays within the ranges that I asked for and drifts without jumps: quicker in busy scenes, slower in quiet ones.
 6. The same seed and options give me the same files.
+
+## Other rules
+- The film opens with a sentence pause. A film with no time for that and one word is refused.
+- A sentence ends in `.`, `?` or `!`, and always ends its cue. A comma also ends a cue.
+- A phrase that needs several lines has them evened out, and goes on in another cue after two.
+- The last sentence is cut short to fit the film, and keeps its end mark.
+- Every word takes the same time at a given rate, and a cue has no shortest length but that. A one-word cue can be very brief.
+- A cue's rate is the pace at its start, and a pause is the pace at the end of the cue before it.
+- Times in options are whole milliseconds, and rates have at most three decimal places. Finer ones are refused, not rounded.
+- A marked scene keeps the rate in the top or bottom third of its range, and the pauses in the opposite third. It eases in and out over a sixth of `--scene-length`, centered on each edge, so a shorter scene has less effect.
+- Marked scenes may touch, or run past the end of the film. They're refused if they overlap, are empty or start after the film.
+- A word list is refused, naming the word, if one looks like the end of a sentence (`Mr.`), has `-->` or a control character, or leaves no room on a line for a punctuation mark. The built-in words need `--max-chars` of 11 or more.
+- Words are written as given, apart from a sentence's capital. SubRip has no escapes, so a player may take `<i>` as markup.
+- The chart is measured from the cues, and averaged to at most 1000 points a line. The rate that counts pauses is averaged over 15 seconds or more.
+- An output replaces an existing file, but is refused if it's the word list or the other output. The track is written first, and stays if the chart then fails.
