@@ -52,6 +52,8 @@ pub fn Sentence.shortened(self) -> Sentence? {
 
 // One character stays one character, even ß, so a word that fitted on a line still does.
 fn capitalized(word: Str) -> Text {
-  (first, size) = word.bytes.decode_char(0) else panic("no word is empty")
+  require not word.is_empty()
+
+  (first, size) = word.bytes.decode_char(0) else panic("a Str is UTF-8")
   "{unicode.title_char(first)}{word[size..]}"
 }
