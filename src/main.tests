@@ -129,14 +129,29 @@ test "options that can't make a track are refused" with scenarios {
   })
 }
 
+fn ms_per_word(cue: ReadCue) -> Int { (cue.end - cue.start) / cue.lines.join(" ").words().count() }
+
 test "marked scenes set the pace of the file's cues" with scenarios {
   with_tool(() => {
     run = run_command("--length 6m --rate 1..5 --busy 0s..2m --quiet 2m..4m --busy 4m..1h")
     for cue in read_cues(run.stdout) {
-      ms_per_word = (cue.end - cue.start) / cue.lines.join(" ").words().count()
-      if 10_000 <= cue.start <= 110_000 or cue.start >= 250_000 { expect ms_per_word < 270 }
-      if 130_000 <= cue.start <= 230_000 { expect ms_per_word > 435 }
+      if 10_000 <= cue.start <= 110_000 or cue.start >= 250_000 { expect ms_per_word(cue) < 270 }
+      if 130_000 <= cue.start <= 230_000 { expect ms_per_word(cue) > 435 }
     }
+  })
+}
+
+// How often the rate goes from the top third of 1..4 words per second to the bottom third, or back.
+fn count_swings(cues: [ReadCue]) -> Int {
+  extremes = cues.map(cue => ms_per_word(cue)).filter(ms => ms < 333 or ms > 500)
+  extremes.chunks_by(ms => ms < 333).size - 1
+}
+
+test "--scene-length sets how often the pace swings between busy and quiet" with scenarios {
+  seconds = each(20, 300)
+  with_tool(() => {
+    run = run_command("--rate 1..4 --length {60 * seconds}s --scene-length {seconds}s")
+    expect 20 <= count_swings(read_cues(run.stdout)) <= 40  // The film is 60 scene lengths long.
   })
 }
 

@@ -42,6 +42,8 @@ fn is_length(duration: Duration) -> Bool { ranges.whole_ms(duration) is some(ms)
 pub fn Options.film(self) -> Film {
   claim if succeeds {
     result.seed == @seed
+      and result.scene_length == @scene_length.ms()
+      and result.schedule.plays(@busy, @quiet)
       and result.limits.max_chars == @max_chars
       and result.limits.film_length == @length.ms()
       and result.limits.pacing

@@ -6,6 +6,17 @@ pub data Scene { mood: Mood, span: TimeRange }
 
 // Scenes in the order that they're played. They don't overlap, so each moment has one mood at most.
 pub type Schedule { pub readonly scenes: List<Scene> }
+  claim every scene in @scenes { scene.span.low < scene.span.high }
+  claim every at in 1..@scenes.size { @scenes[at - 1].span.high <= @scenes[at].span.low }
+
+// Whether the schedule has just these scenes, each with the mood that it was marked with.
+pub spec fn Schedule.plays(self, busy: [TimeRange], quiet: [TimeRange]) -> Bool {
+  (every span in busy { @scenes.has(Scene { mood: :busy, span }) })
+    and (every span in quiet { @scenes.has(Scene { mood: :quiet, span }) })
+    and every scene in @scenes {
+      (if scene.mood is :busy { busy } else { quiet }).has(scene.span)
+    }
+}
 
 pub table Error | message: Str {
   empty         | "a --busy or --quiet scene must end after it starts"
@@ -14,6 +25,8 @@ pub table Error | message: Str {
 }
 
 pub fn Schedule.new(busy: [TimeRange], quiet: [TimeRange], film_length: Ms) -> Schedule {
+  claim if succeeds { result.plays(busy, quiet) }
+
   var scenes =
     busy.map(span => Scene { mood: :busy, span }) + quiet.map(span => Scene { mood: :quiet, span })
   scenes.sort_by(scene => scene.span.low)
