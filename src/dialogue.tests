@@ -63,3 +63,24 @@ test "both kinds of pause are shorter where the speech is quicker" {
     if rate_of(cue) < 2.5 { expect gap > middle }
   }
 }
+
+test "a cue takes the rate at its start, and a pause the pace at the end of the cue before" (
+  seed: u64,
+  scene_length: SceneLength,
+) {
+  scene = TimeRange { low: 20_000, high: 40_000 }
+  film = Film { ..film_of(seed, minute), scene_length, schedule: Schedule([scene], [], minute) }
+  var rng = random.new(seed)
+  pace = Tempo(edit rng, scene_length, film.schedule)
+  pacing = film.limits.pacing
+
+  var pause = pacing.sentence_pause, silent_from: Ms = 0
+  for cue in cues_of(film) {
+    expect cue.start - silent_from == pause.at(pace.pause_level(silent_from))
+    words = cue.caption.lines.join(" ").words().count()
+    rate = pacing.rate.at(pace.rate_level(cue.start))
+    expect F64(cue.end - cue.start) == (F64(1_000_000 * words) / F64(rate.units)).round()
+    pause = if cue.ends_sentence() { pacing.sentence_pause } else { pacing.pause }
+    silent_from = cue.end
+  }
+}

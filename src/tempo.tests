@@ -78,6 +78,72 @@ test "marked scenes leave the pace alone elsewhere" (seed: u64) {
   }
 }
 
+// A 120th of a scene length, from a millisecond to 10 minutes. At the default it's a second.
+type Tick = Int where 1 <= it <= 10 * minute
+
+fn Tempo.levels(self, time: Ms) -> [Int; 2] { [Int(@rate_level(time)), Int(@pause_level(time))] }
+
+// The most that the rate or the pauses move between two times.
+fn Tempo.change(self, from: Ms, to: Ms) -> Int {
+  (before, after) = (@levels(from), @levels(to))
+  max((after[0] - before[0]).abs(), (after[1] - before[1]).abs())
+}
+
+test "the drift is as smooth at any scene length, anywhere in the film" (
+  seed: u64,
+  tick: Tick,
+  from: Ms,
+) {
+  tempo = tempo_of(seed, 120 * tick)
+  for time in from..min(from + 300 * tick, ranges.max_ms - tick) by tick {
+    expect percent(tempo.change(time, time + tick)) < 3
+  }
+}
+
+test "a longer scene length stretches the same drift" (seed: u64, tick: Tick) {
+  (usual, stretched) = (tempo_of(seed), tempo_of(seed, 120 * tick))
+  for step in 0..500 by 7 {
+    (expected, found) = (usual.levels(step * 1000), stretched.levels(step * tick))
+    expect (found[0] - expected[0]).abs() <= 1 and (found[1] - expected[1]).abs() <= 1  // Rounding
+  }
+}
+
+// Ticks 100 to 200 are busy, and 200 to 300 are quiet.
+fn marked_in_ticks(seed: u64, tick: Tick) -> Tempo {
+  busy = TimeRange { low: 100 * tick, high: 200 * tick }
+  quiet = TimeRange { low: 200 * tick, high: 300 * tick }
+  tempo_of(seed, 120 * tick, Schedule([busy], [quiet], ranges.max_ms))
+}
+
+test "marked scenes make no jump at any scene length" (seed: u64, tick: Tick) {
+  tempo = marked_in_ticks(seed, tick)
+  for time in 0..400 * tick by tick { expect percent(tempo.change(time, time + tick)) < 8 }
+}
+
+// A sixth of the scene length is 20 ticks, so the easing reaches 10 to each side of an edge.
+test "a marked scene eases over a sixth of the scene length, centered on each edge" (
+  seed: u64,
+  tick: Tick,
+) {
+  whole_film = TimeRange { low: 0, high: ranges.max_ms }
+  drifting = tempo_of(seed, 120 * tick)
+  busy = tempo_of(seed, 120 * tick, Schedule([whole_film], [], ranges.max_ms))
+  quiet = tempo_of(seed, 120 * tick, Schedule([], [whole_film], ranges.max_ms))
+  marked = marked_in_ticks(seed, tick)
+
+  for (edge, before, after) in [(100, drifting, busy), (200, busy, quiet), (300, quiet, drifting)] {
+    (start, middle, end) = ((edge - 10) * tick, edge * tick, (edge + 10) * tick)
+    expect marked.levels(start) == before.levels(start)
+    expect marked.levels(end) == after.levels(end)
+    halfway = (before.rate_level(middle) + after.rate_level(middle)) / 2
+    expect (marked.rate_level(middle) - halfway).abs() <= 1
+  }
+
+  // From busy to quiet is always far enough to show that the easing is no shorter.
+  expect marked.rate_level(191 * tick) < busy.rate_level(191 * tick)
+  expect marked.rate_level(209 * tick) > quiet.rate_level(209 * tick)
+}
+
 type Brief = Int where 1 <= it <= 20
 
 test "short scenes back to back still give a level" (
