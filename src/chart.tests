@@ -19,6 +19,34 @@ fn cue(start: ranges.Ms, end: ranges.Ms, line: Str) -> Cue {
   Cue { start, end, caption: Caption { lines: [line] } }
 }
 
+// Fills the film with one-word cues, each followed by as long a pause. Every other ends a sentence.
+fn even_cues(film_length: ranges.Ms, every_ms: Int) -> List<Cue> {
+  List.filled_by(film_length / every_ms, at => {
+    cue(at * every_ms, at * every_ms + every_ms / 2, if at % 2 == 0 { "A," } else { "b." })
+  })
+}
+
+// The points of each line in the chart, as "x,y". The rate that counts pauses comes first.
+fn drawn_lines(film_length: ranges.Ms, cues: [Cue]) -> List<List<Text>> {
+  film = Film { ..short_film(), limits: Limits { ..short_film().limits, film_length } }
+  draw(film, cues).lines().filter_map(line => {
+    (path, some(_)) = line.cut_text(`h0" fill="none"`) else return none
+    path.cut_text(`d="M`).1?.words().map(point => Text(point))
+  })
+}
+
+test "the rate that counts pauses is averaged over 15 seconds or more" {
+  expect drawn_lines(60_000, even_cues(60_000, 100))[0]
+    == ["189,215", "439,215", "689,215", "939,215"]
+  expect drawn_lines(59_999, even_cues(59_999, 100))[0].size == 3
+}
+
+// The last cue was once averaged by itself, and showed as 4 words per second.
+test "a cue at the very end makes no spike in the rate that counts pauses" {
+  cues = even_cues(15_000, 1000) + [cue(15_750, 16_000, "End.")]
+  expect drawn_lines(16_000, cues)[0] == ["564,282.5"]
+}
+
 test "each line passes through what the cues measure" {
   svg = draw(short_film(), [
     cue(0, 1000, "A b c d,"),

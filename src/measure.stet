@@ -8,14 +8,48 @@ data Sample { time_ms: Int, amount: Int, per: Int }
 
 // Words per second while a cue is on screen.
 pub fn speaking_rate(cues: [Cue], window_ms: Int) -> List<Point> {
-  averaged(cues.map(cue => rate_until(cue, cue.end)), window_ms)
+  averaged(cues.map(cue => rate_of(cue)), window_ms)
 }
 
 // Words per second, counting the silence after each cue.
-pub fn overall_rate(cues: [Cue], film_length: Int, window_ms: Int) -> List<Point> {
-  samples =
-    List.filled_by(cues.size, at => rate_until(cues[at], cues.get(at + 1)?.start else film_length))
-  averaged(samples, window_ms)
+pub fn overall_rate(cues: [Cue], film_length: Int, shortest_ms: Int) -> List<Point> {
+  stretches(cues, film_length, shortest_ms).map(stretch => Point {
+    time_ms: F64(stretch.start + stretch.end) / 2.0,
+    value: F64(1000 * stretch.words) / F64(stretch.end - stretch.start),
+  })
+}
+
+// Some cues in a row, with the silence after each.
+data Stretch { start: Int, end: Int, words: Int }
+
+// Cuts the film at the starts of cues. A remainder that's too short stays with the last stretch,
+// since by itself it could be one cue with no pause, and would show as a spike.
+fn stretches(cues: [Cue], film_length: Int, shortest_ms: Int) -> List<Stretch> {
+  // Each is long enough, unless it's the only one.
+  claim result.size == 1 or every stretch in result { stretch.end - stretch.start >= shortest_ms }
+
+  // They run from the first cue to the end of the film, with no gap.
+  claim if cues.size > 0 {
+    result.size > 0
+      and result[0].start == cues[0].start
+      and result[result.size - 1].end == film_length
+  }
+
+  claim every at in 1..result.size { result[at - 1].end == result[at].start }
+
+  first = cues.first() else return []
+  var found = List<Stretch>(), start: Int = first.start, words = first.caption.word_count()
+  for cue in cues[1..] {
+    if cue.start - start >= shortest_ms and film_length - cue.start >= shortest_ms {
+      found.push(Stretch { start, end: cue.start, words })
+      (start, words) = (cue.start, 0)
+    }
+
+    words += cue.caption.word_count()
+  }
+
+  found.push(Stretch { start, end: film_length, words })
+  found
 }
 
 pub type Gap = after_sentence | mid_sentence
@@ -33,11 +67,11 @@ pub fn pauses(cues: [Cue], kind: Gap, window_ms: Int) -> List<Point> {
   averaged(samples, window_ms)
 }
 
-fn rate_until(cue: Cue, end: Int) -> Sample {
+fn rate_of(cue: Cue) -> Sample {
   Sample {
-    time_ms: (cue.start + end) / 2,
+    time_ms: (cue.start + cue.end) / 2,
     amount: 1000 * cue.caption.word_count(),
-    per: end - cue.start,
+    per: cue.end - cue.start,
   }
 }
 

@@ -23,6 +23,12 @@ test "the overall rate counts the pauses, and the silence at the end" {
   expect overall_rate(three_cues(), 7000, 10_000).map(point => point.value) == [1.0]
 }
 
+test "a remainder that's too short is averaged with the stretch before it" {
+  expect pairs(overall_rate(three_cues(), 6500, 1250))
+    == [(625.0, 3.2), (3250.0, 0.5), (5875.0, 0.8)]
+  expect pairs(overall_rate(three_cues(), 6250, 1250)) == [(625.0, 3.2), (3750.0, 0.6)]
+}
+
 test "the two kinds of pause are measured apart" {
   expect pairs(pauses(three_cues(), :mid_sentence, 1)) == [(1000.0, 0.25)]
   expect pairs(pauses(three_cues(), :after_sentence, 1)) == [(2250.0, 3.0)]
