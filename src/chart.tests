@@ -35,6 +35,15 @@ fn drawn_lines(film_length: ranges.Ms, cues: [Cue]) -> List<List<Text>> {
   })
 }
 
+type CrowdedFilm = ranges.Ms where it >= 10_000
+
+test "a line has at most 1000 points, however many cues there are" (film_length: CrowdedFilm) {
+  sizes =
+    drawn_lines(film_length, even_cues(film_length, film_length / 2500)).map(line => line.size)
+  expect sizes.size == 4 and sizes[0] <= 150
+  expect sizes[1..].all(size => 900 <= size <= 1000)
+}
+
 test "the rate that counts pauses is averaged over 15 seconds or more" {
   expect drawn_lines(60_000, even_cues(60_000, 100))[0]
     == ["189,215", "439,215", "689,215", "939,215"]
