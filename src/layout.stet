@@ -5,13 +5,25 @@ pub data Caption { lines: List<Text> }
 
 // Whether the caption has one or two lines, and none of more than `max_chars` characters.
 pub spec fn fits(caption: Caption, max_chars: Int) -> Bool {
-  1 <= caption.lines.size <= 2 and every line in caption.lines { line.char_count() <= max_chars }
+  1 <= caption.lines.size <= 2
+    and every line in caption.lines { is_line(line) and line.char_count() <= max_chars }
+}
+
+// Whether the text shows as one line: it isn't blank, and has no ASCII control, such as CR or LF.
+pub spec fn is_line(text: [u8]) -> Bool {
+  text.size > 0 and text[0] != ' ' and every byte in text { byte >= ' ' }
+}
+
+// Whether the text is a line with no spaces.
+pub spec fn is_word(text: [u8]) -> Bool {
+  text.size > 0 and every byte in text { byte > ' ' }
 }
 
 pub fn Caption.word_count(self) -> Int { @lines.sum(line => line.count(" ") + 1) }
 
 // Returns none if a word is too long for a line.
 pub fn captions(words: [Text], max_chars: Int) -> List<Caption>? {
+  proved require every word in words { is_word(word) }
   claim if result is some(found) {
     every caption in found { fits(caption, max_chars) }
   }
@@ -24,8 +36,9 @@ pub fn captions(words: [Text], max_chars: Int) -> List<Caption>? {
 
 // Narrows the lines for as long as that doesn't add one, so that no word is left dangling.
 fn wrap_evenly(words: [Text], max_chars: Int) -> List<Text>? {
+  proved require every word in words { is_word(word) }
   claim if result is some(found) {
-    every line in found { line.char_count() <= max_chars }
+    every line in found { is_line(line) and line.char_count() <= max_chars }
   }
 
   var lines = try wrap(words, max_chars)
@@ -41,8 +54,9 @@ fn wrap_evenly(words: [Text], max_chars: Int) -> List<Text>? {
 
 // Puts as many words on each line as will fit.
 fn wrap(words: [Text], width: Int) -> List<Text>? {
+  proved require every word in words { is_word(word) }
   claim if result is some(found) {
-    every line in found { line.char_count() <= width }
+    every line in found { is_line(line) and line.char_count() <= width }
   }
 
   var lines = List<Text>()

@@ -1,10 +1,17 @@
 // Makes up sentences. They mean nothing, but have the lengths and punctuation of speech.
 import random
 import unicode
+import ./layout
 import ./vocabulary { Vocabulary }
 
 // A comma follows each phrase but the last, which gets the end mark.
 pub type Sentence { phrases: List<List<Text>>, end_mark: Text }
+  claim @end_mark is "." | "?" | "!"
+  claim @phrases.size > 0 and every phrase in @phrases { is_phrase(phrase) }
+
+pub spec fn is_phrase(words: [Text]) -> Bool {
+  words.size > 0 and every word in words { layout.is_word(word) }
+}
 
 // How often a sentence has 1, 2 or 3 phrases, and a phrase has 1 to 14 words.
 const phrase_count_weights = [62.0, 29.0, 9.0]
@@ -32,6 +39,8 @@ fn draw_index(edit rng: random.Rng, weights: [F64]) -> Int {
 
 // The words of each phrase as they're shown, with a capital and punctuation.
 pub fn Sentence.written(self) -> List<List<Text>> {
+  claim every phrase in result { is_phrase(phrase) }
+
   var phrases = copy @phrases
   phrases[0][0] = capitalized(phrases[0][0])
   for at, edit phrase in phrases {
@@ -53,7 +62,13 @@ pub fn Sentence.shortened(self) -> Sentence? {
 // One character stays one character, even ß, so a word that fitted on a line still does.
 fn capitalized(word: Str) -> Text {
   require not word.is_empty()
+  claim if layout.is_word(word) { layout.is_word(result) }
 
   (first, size) = word.bytes.decode_char(0) else panic("a Str is UTF-8")
-  "{unicode.title_char(first)}{word[size..]}"
+  prove if word[0] < 128 { Int(first) == word[0] } else { Int(first) >= 128 }
+  capital = unicode.title_char(first)
+
+  // Spaces, line breaks and end marks all come before A. The tests try every character.
+  if capital != first and capital < 'A' { panic("a capital is a letter") }
+  "{capital}{word[size..]}"
 }

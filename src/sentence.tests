@@ -19,6 +19,14 @@ test "capitals aren't just for ASCII" {
     == ["Été", "Да", "ßa", "'tis", "猫"]
 }
 
+test "every character has a capital, which is one character and no new space or mark" {
+  for code in 0..0x11_0000 {
+    c = Char.of(u32(code)) else continue
+    [capital] = capitalized("{c}").char_list() else panic("not one character")
+    expect capital == c or not (capital.is_space() or capital is '.' | '?' | '!' | ',')
+  }
+}
+
 test "sentences vary in length and in how they end" {
   vocabulary = Vocabulary.parse("a", 42)
   var rng = random.new(1)

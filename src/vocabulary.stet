@@ -1,11 +1,13 @@
 // The word list that sentences are drawn from.
 import random
 import unicode
+import ./layout
 
 // Everyday words, with the commonest repeated so that they're drawn more often.
 pub const built_in: Str = embed "words.txt"
 
 pub type Vocabulary { words: List<Text> } where words.size > 0
+  claim every word in @words { layout.is_word(word) }
 
 pub table Fault     | message: Str {
   control_character | "has a control character"
@@ -30,9 +32,17 @@ pub fn Vocabulary.parse(text: Str, max_chars: Int) -> Vocabulary {
   Vocabulary { words }
 }
 
-pub fn Vocabulary.draw(self, edit rng: random.Rng) -> Text { @words[rng.below(@words.size)] }
+pub fn Vocabulary.draw(self, edit rng: random.Rng) -> Text {
+  claim layout.is_word(result)
+
+  @words[rng.below(@words.size)]
+}
 
 fn fault_in(word: Str, max_chars: Int) -> Fault? {
+  claim if result is none and not word.is_empty() { layout.is_word(word) }
+
+  // The proofs about lines can follow this test of bytes, but not Unicode's tables.
+  if word.bytes.any(byte => byte <= ' ') { return :control_character }
   if word.chars.any(c => unicode.category(c) is :control) { return :control_character }
   if word.contains("-->") { return :timing_arrow }
   if looks_like_sentence_end(word) { return :ends_sentence }

@@ -17,9 +17,18 @@ test "a word can't look like the end of a sentence" {
   expect Vocabulary.parse("fine\n{word}", 42) fails :bad_word(2, _, :ends_sentence)
 }
 
+test "every kind of line break ends a word" {
+  line_break = each("\n", "\r", "\u{b}", "\u{c}", "\u{85}", "\u{2028}", "\u{2029}")
+  expect Vocabulary.parse("{line_break}a{line_break}b{line_break}", 42).words == ["a", "b"]
+}
+
 test "a word can't break the file's format" {
   expect Vocabulary.parse("a-->b", 42) fails :bad_word(1, "a-->b", :timing_arrow)
-  expect Vocabulary.parse(each("a\u{0}", "\u{1b}[m"), 42) fails :bad_word(1, _, :control_character)
+  expect Vocabulary.parse(each("a\u{0}", "\u{1b}[m", "a\u{7f}", "\u{9b}m"), 42) fails :bad_word(
+    1,
+    _,
+    :control_character,
+  )
 }
 
 test "a word has to leave room for a punctuation mark" {
