@@ -35,7 +35,11 @@ fn say(edit spoken: Track, take whole: Sentence, pace: Tempo) -> Bool {
 
 // Each phrase starts a new cue, so pauses fall at the commas.
 fn captions_of(shown: Sentence, max_chars: Int) -> List<Caption> {
-  claim every caption in result { layout.fits(caption, max_chars) }
+  claim every caption in result {
+    layout.fits(caption, max_chars) and layout.holds_no_early_end(caption)
+  }
+
+  claim result.last() is some(last) and layout.is_finished(last.lines)
 
   var captions = List<Caption>()
   for phrase in shown.written() {

@@ -19,13 +19,37 @@ pub spec fn is_word(text: [u8]) -> Bool {
   text.size > 0 and every byte in text { byte > ' ' }
 }
 
+pub spec fn has_end_mark(text: [u8]) -> Bool { text.last() is some('.' | '?' | '!') }
+
+// Whether no sentence ends before the caption does, either within a line or between two.
+pub spec fn holds_no_early_end(caption: Caption) -> Bool { runs_on(caption.lines) }
+
+spec fn runs_on(lines: [Text]) -> Bool {
+  (every at in 1..lines.size { not has_end_mark(lines[at - 1]) }) and every line in lines {
+    every at in 1..line.size { line[at] != ' ' or line[at - 1] is not '.' | '?' | '!' }
+  }
+}
+
+// Whether these are words, and only the last can end a sentence.
+pub spec fn is_phrase(words: [Text]) -> Bool {
+  (every word in words { is_word(word) })
+    and every at in 1..words.size { not has_end_mark(words[at - 1]) }
+}
+
+// Whether the last of some words or lines ends a sentence.
+pub spec fn is_finished(texts: [Text]) -> Bool { texts.last() is some(text) and has_end_mark(text) }
+
 pub fn Caption.word_count(self) -> Int { @lines.sum(line => line.count(" ") + 1) }
 
 // Returns none if a word is too long for a line.
 pub fn captions(words: [Text], max_chars: Int) -> List<Caption>? {
-  proved require every word in words { is_word(word) }
+  proved require is_phrase(words)
   claim if result is some(found) {
-    every caption in found { fits(caption, max_chars) }
+    every caption in found { fits(caption, max_chars) and holds_no_early_end(caption) }
+  }
+
+  claim if result is some(found) and is_finished(words) {
+    found.last() is some(last) and is_finished(last.lines)
   }
 
   lines = try wrap_evenly(words, max_chars)
@@ -36,10 +60,12 @@ pub fn captions(words: [Text], max_chars: Int) -> List<Caption>? {
 
 // Narrows the lines for as long as that doesn't add one, so that no word is left dangling.
 fn wrap_evenly(words: [Text], max_chars: Int) -> List<Text>? {
-  proved require every word in words { is_word(word) }
+  proved require is_phrase(words)
   claim if result is some(found) {
     every line in found { is_line(line) and line.char_count() <= max_chars }
   }
+
+  claim if result is some(found) { runs_on(found) and is_finished(found) == is_finished(words) }
 
   var lines = try wrap(words, max_chars)
   while lines.size > 1 {
@@ -54,10 +80,12 @@ fn wrap_evenly(words: [Text], max_chars: Int) -> List<Text>? {
 
 // Puts as many words on each line as will fit.
 fn wrap(words: [Text], width: Int) -> List<Text>? {
-  proved require every word in words { is_word(word) }
+  proved require is_phrase(words)
   claim if result is some(found) {
     every line in found { is_line(line) and line.char_count() <= width }
   }
+
+  claim if result is some(found) { runs_on(found) and is_finished(found) == is_finished(words) }
 
   var lines = List<Text>()
   for word in words {

@@ -82,6 +82,9 @@ test "the file keeps every rule, whatever the options" (request: Request) with s
         <= cue.end - cue.start
         <= (1000 * words.size).ceil_div(request.slowest)
 
+      // Punctuation only comes at the end of a cue.
+      expect text.bytes[..text.size - 1].find_in(ascii_set(".,?!")) is none
+
       next = cues.get(at + 1) else continue
       if text.contains(".") or text.contains("?") or text.contains("!") {
         expect sentence_pause <= next.start - cue.end <= longest_gap

@@ -2,15 +2,15 @@
 import random
 import unicode
 import ./layout
-import ./vocabulary { Vocabulary }
+import ./vocabulary { Vocabulary, is_bare_word }
 
 // A comma follows each phrase but the last, which gets the end mark.
 pub type Sentence { phrases: List<List<Text>>, end_mark: Text }
   claim @end_mark is "." | "?" | "!"
-  claim @phrases.size > 0 and every phrase in @phrases { is_phrase(phrase) }
+  claim @phrases.size > 0 and every phrase in @phrases { is_bare_phrase(phrase) }
 
-pub spec fn is_phrase(words: [Text]) -> Bool {
-  words.size > 0 and every word in words { layout.is_word(word) }
+spec fn is_bare_phrase(words: [Text]) -> Bool {
+  words.size > 0 and every word in words { is_bare_word(word) }
 }
 
 // How often a sentence has 1, 2 or 3 phrases, and a phrase has 1 to 14 words.
@@ -39,7 +39,8 @@ fn draw_index(edit rng: random.Rng, weights: [F64]) -> Int {
 
 // The words of each phrase as they're shown, with a capital and punctuation.
 pub fn Sentence.written(self) -> List<List<Text>> {
-  claim every phrase in result { is_phrase(phrase) }
+  claim every phrase in result { layout.is_phrase(phrase) }
+  claim result.last() is some(last) and layout.is_finished(last)
 
   var phrases = copy @phrases
   phrases[0][0] = capitalized(phrases[0][0])
@@ -62,7 +63,7 @@ pub fn Sentence.shortened(self) -> Sentence? {
 // One character stays one character, even ß, so a word that fitted on a line still does.
 fn capitalized(word: Str) -> Text {
   require not word.is_empty()
-  claim if layout.is_word(word) { layout.is_word(result) }
+  claim if is_bare_word(word) { is_bare_word(result) }
 
   (first, size) = word.bytes.decode_char(0) else panic("a Str is UTF-8")
   prove if word[0] < 128 { Int(first) == word[0] } else { Int(first) >= 128 }

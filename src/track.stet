@@ -16,6 +16,8 @@ pub type Track { pub readonly limits: Limits, pub readonly cues: List<Cue> = [] 
   claim every cue in @cues { cue.start < cue.end <= @limits.film_length }
   claim every cue in @cues { layout.fits(cue.caption, @limits.max_chars) }
   claim every cue in @cues { keeps_rate(cue, @limits.pacing) }
+  // A sentence can only end where its cue does, so it always gets the pause for one.
+  claim every cue in @cues { layout.holds_no_early_end(cue.caption) }
   claim every at in 1..@cues.size { keeps_pause(@cues[at - 1], @cues[at], @limits.pacing) }
 
 // Whether the cue's words per second are in range, give or take half a millisecond of its length.
@@ -61,6 +63,7 @@ pub fn Track.new(limits: Limits) -> Track {
 // Adds all of the captions, or returns false and adds none if they'd run past the end of the film.
 pub fn Track.add_all(edit self, captions: [Caption], tempo: Tempo) -> Bool {
   proved require every caption in captions { layout.fits(caption, @limits.max_chars) }
+  proved require every caption in captions { layout.holds_no_early_end(caption) }
   claim @limits == old @limits
 
   size_before = @cues.size
@@ -75,7 +78,7 @@ pub fn Track.add_all(edit self, captions: [Caption], tempo: Tempo) -> Bool {
 }
 
 fn Track.add(edit self, caption: Caption, tempo: Tempo) -> Bool {
-  proved require layout.fits(caption, @limits.max_chars)
+  proved require layout.fits(caption, @limits.max_chars), layout.holds_no_early_end(caption)
   claim @limits == old @limits
 
   start = Ms.of(@next_start(tempo)) else return false

@@ -7,7 +7,12 @@ import ./layout
 pub const built_in: Str = embed "words.txt"
 
 pub type Vocabulary { words: List<Text> } where words.size > 0
-  claim every word in @words { layout.is_word(word) }
+  claim every word in @words { is_bare_word(word) }
+
+// Whether it's a word with no end mark. Only a sentence adds one.
+pub spec fn is_bare_word(text: [u8]) -> Bool {
+  layout.is_word(text) and not layout.has_end_mark(text)
+}
 
 pub table Fault     | message: Str {
   control_character | "has a control character"
@@ -33,18 +38,19 @@ pub fn Vocabulary.parse(text: Str, max_chars: Int) -> Vocabulary {
 }
 
 pub fn Vocabulary.draw(self, edit rng: random.Rng) -> Text {
-  claim layout.is_word(result)
+  claim is_bare_word(result)
 
   @words[rng.below(@words.size)]
 }
 
 fn fault_in(word: Str, max_chars: Int) -> Fault? {
-  claim if result is none and not word.is_empty() { layout.is_word(word) }
+  claim if result is none and not word.is_empty() { is_bare_word(word) }
 
-  // The proofs about lines can follow this test of bytes, but not Unicode's tables.
+  // The proofs can follow the two tests of bytes, but not the wider ones in Unicode's tables.
   if word.bytes.any(byte => byte <= ' ') { return :control_character }
   if word.chars.any(c => unicode.category(c) is :control) { return :control_character }
   if word.contains("-->") { return :timing_arrow }
+  if word.bytes.last() is some('.' | '?' | '!') { return :ends_sentence }
   if looks_like_sentence_end(word) { return :ends_sentence }
   if word.char_count() >= max_chars { return :too_long }
   none
