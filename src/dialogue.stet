@@ -14,6 +14,9 @@ pub data Film { seed: u64, scene_length: SceneLength, schedule: Schedule, limits
 pub fn generate(film: Film, word_list: Str) -> Track uses nothing {
   claim if succeeds { result.limits == film.limits }
 
+  // The dialogue goes on until the film runs out, and its last sentence is finished.
+  claim if succeeds { result.is_full() and result.is_finished() }
+
   vocabulary = Vocabulary.parse(word_list, film.limits.max_chars)
   var rng = random.new(film.seed), spoken = Track(film.limits)
   pace = Tempo(edit rng, film.scene_length, film.schedule)
@@ -24,6 +27,11 @@ pub fn generate(film: Film, word_list: Str) -> Track uses nothing {
 // Adds as much of the sentence as the film has time for, and returns false if that's none of it.
 fn say(edit spoken: Track, take whole: Sentence, pace: Tempo) -> Bool {
   claim spoken.limits == old spoken.limits
+  claim if result {
+    spoken.is_finished()
+  } else {
+    spoken.cues == old spoken.cues and spoken.is_full()
+  }
 
   var shown = whole
   while not spoken.add_all(captions_of(shown, spoken.limits.max_chars), pace) {
@@ -40,6 +48,7 @@ fn captions_of(shown: Sentence, max_chars: Int) -> List<Caption> {
   }
 
   claim result.last() is some(last) and layout.is_finished(last.lines)
+  claim if shown.word_count() == 1 { result.size == 1 and layout.is_one_word(result[0]) }
 
   var captions = List<Caption>()
   for phrase in shown.written() {

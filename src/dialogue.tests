@@ -31,6 +31,38 @@ test "dialogue runs to the end of the film, and finishes its sentence" (
   expect length - last.end < 2000 + 500  // That's the longest pause, and the slowest word.
 }
 
+test "dialogue fills the film at any rates and pauses" (seed: u64, pacing: Pacing, longest: Ms) {
+  // The film has time for at most 50 sentences, which keeps the test quick at any pace.
+  quickest_sentence = pacing.sentence_pause.low + 1_000_000 / pacing.rate.high.units
+  film_length = min(longest, 50 * quickest_sentence)
+  cues = cues_of(Film {
+    ..film_of(seed, film_length),
+    limits: Limits { film_length, max_chars: 42, pacing },
+  })
+
+  slowest_sentence = pacing.sentence_pause.high + 1_000_000.ceil_div(pacing.rate.low.units)
+  expect film_length - (cues.last()?.end else 0) < slowest_sentence
+  expect cues.last()?.ends_sentence() else true
+}
+
+test "a film with just the time for a pause and a word has that word" {
+  rates: List<(ranges.Rate, Int)> = [(0.001, 1_000_000), (3, 333), (1000, 1)]
+  pause = each(1, 700, 99 * 60 * minute)
+  for (rate, word_ms) in rates {
+    pacing = Pacing {
+      rate: RateRange { low: rate, high: rate },
+      pause: TimeRange { low: 0, high: 0 },
+      sentence_pause: TimeRange { low: pause, high: pause },
+    }
+
+    limits = Limits { film_length: pause + word_ms, max_chars: 42, pacing }
+    film = Film { ..film_of(1, limits.film_length), limits }
+    expect cues_of(film).map(cue => (Int(cue.start), Int(cue.end))) == [(pause, pause + word_ms)]
+    expect cues_of(Film { ..film, limits: Limits { ..limits, film_length: pause + word_ms - 1 } })
+      .is_empty()
+  }
+}
+
 test "a film with no time for a word has no cues" { expect cues_of(film_of(1, 749)).is_empty() }
 
 test "the seed decides the track" {

@@ -39,7 +39,15 @@ pub spec fn is_phrase(words: [Text]) -> Bool {
 // Whether the last of some words or lines ends a sentence.
 pub spec fn is_finished(texts: [Text]) -> Bool { texts.last() is some(text) and has_end_mark(text) }
 
-pub fn Caption.word_count(self) -> Int { @lines.sum(line => line.count(" ") + 1) }
+pub spec fn is_one_word(caption: Caption) -> Bool {
+  caption.lines.size == 1 and is_word(caption.lines[0])
+}
+
+pub fn Caption.word_count(self) -> Int {
+  claim if is_one_word(self) { result == 1 }
+
+  @lines.sum(line => line.count(" ") + 1)
+}
 
 // Returns none if a word is too long for a line.
 pub fn captions(words: [Text], max_chars: Int) -> List<Caption>? {
@@ -52,10 +60,18 @@ pub fn captions(words: [Text], max_chars: Int) -> List<Caption>? {
     found.last() is some(last) and is_finished(last.lines)
   }
 
-  lines = try wrap_evenly(words, max_chars)
-  var paired = List<Caption>()
-  for pair in lines.chunks(2) { paired.push(Caption { lines: copy pair }) }
-  paired
+  claim if result is some(found) and words.size == 1 { found.size == 1 and is_one_word(found[0]) }
+
+  in_pairs(try wrap_evenly(words, max_chars))
+}
+
+fn in_pairs(lines: [Text]) -> List<Caption> {
+  claim result.size == (lines.size + 1) / 2
+  claim every at, caption in result { caption.lines == lines[2 * at..min(2 * at + 2, lines.size)] }
+
+  List.filled_by(lines.size.ceil_div(2), at => Caption {
+    lines: copy lines[2 * at..].first_items(2),
+  })
 }
 
 // Narrows the lines for as long as that doesn't add one, so that no word is left dangling.
@@ -66,6 +82,7 @@ fn wrap_evenly(words: [Text], max_chars: Int) -> List<Text>? {
   }
 
   claim if result is some(found) { runs_on(found) and is_finished(found) == is_finished(words) }
+  claim if result is some(found) and words.size == 1 { found == words }
 
   var lines = try wrap(words, max_chars)
   while lines.size > 1 {
@@ -86,6 +103,7 @@ fn wrap(words: [Text], width: Int) -> List<Text>? {
   }
 
   claim if result is some(found) { runs_on(found) and is_finished(found) == is_finished(words) }
+  claim if result is some(found) and words.size == 1 { found == words }
 
   var lines = List<Text>()
   for word in words {

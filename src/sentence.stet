@@ -13,6 +13,8 @@ spec fn is_bare_phrase(words: [Text]) -> Bool {
   words.size > 0 and every word in words { is_bare_word(word) }
 }
 
+pub spec fn Sentence.word_count(self) -> Int { @phrases.sum(phrase => phrase.size) }
+
 // How often a sentence has 1, 2 or 3 phrases, and a phrase has 1 to 14 words.
 const phrase_count_weights = [62.0, 29.0, 9.0]
 
@@ -41,6 +43,7 @@ fn draw_index(edit rng: random.Rng, weights: [F64]) -> Int {
 pub fn Sentence.written(self) -> List<List<Text>> {
   claim every phrase in result { layout.is_phrase(phrase) }
   claim result.last() is some(last) and layout.is_finished(last)
+  claim if @word_count() == 1 { result.size == 1 and result[0].size == 1 }
 
   var phrases = copy @phrases
   phrases[0][0] = capitalized(phrases[0][0])
@@ -53,6 +56,9 @@ pub fn Sentence.written(self) -> List<List<Text>> {
 
 // Returns the sentence without its last word, or none if that's its only word.
 pub fn Sentence.shortened(self) -> Sentence? {
+  claim (result is none) == (@word_count() == 1)
+  claim if result is some(shorter) { shorter.word_count() == @word_count() - 1 }
+
   var phrases = copy @phrases
   last = phrases.size - 1
   _ = phrases[last].pop()

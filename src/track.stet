@@ -16,6 +16,10 @@ pub type Track { pub readonly limits: Limits, pub readonly cues: List<Cue> = [] 
   claim every cue in @cues { cue.start < cue.end <= @limits.film_length }
   claim every cue in @cues { layout.fits(cue.caption, @limits.max_chars) }
   claim every cue in @cues { keeps_rate(cue, @limits.pacing) }
+  // The film opens with a sentence pause.
+  claim if @cues.first() is some(first) {
+    @limits.pacing.sentence_pause.low <= first.start <= @limits.pacing.sentence_pause.high
+  }
   // A sentence can only end where its cue does, so it always gets the pause for one.
   claim every cue in @cues { layout.holds_no_early_end(cue.caption) }
   claim every at in 1..@cues.size { keeps_pause(@cues[at - 1], @cues[at], @limits.pacing) }
@@ -34,6 +38,23 @@ spec fn keeps_pause(cue: Cue, next: Cue, pacing: Pacing) -> Bool {
   } else {
     pacing.pause.low <= gap <= pacing.pause.high
   }
+}
+
+// When the last cue ends, or 0 if there are none.
+pub spec fn Track.silent_from(self) -> Int {
+  if @cues.last() is some(last) { last.end } else { 0 }
+}
+
+// Whether the time that's left is less than the longest pause and a word at the slowest rate.
+pub spec fn Track.is_full(self) -> Bool {
+  pacing = @limits.pacing
+  after_pause = @limits.film_length - @silent_from() - pacing.sentence_pause.high
+  after_pause * pacing.rate.low.units < 1_000_000
+}
+
+// Whether the track doesn't stop in the middle of a sentence.
+pub spec fn Track.is_finished(self) -> Bool {
+  if @cues.last() is some(last) { layout.is_finished(last.caption.lines) } else { true }
 }
 
 // Every gap after a sentence is longer than every gap inside one, anywhere in the track.
@@ -65,6 +86,14 @@ pub fn Track.add_all(edit self, captions: [Caption], tempo: Tempo) -> Bool {
   proved require every caption in captions { layout.fits(caption, @limits.max_chars) }
   proved require every caption in captions { layout.holds_no_early_end(caption) }
   claim @limits == old @limits
+  claim (old @cues).is_prefix_of(@cues)
+  claim @cues.size == old @cues.size + if result { captions.size } else { 0 }
+  claim if result {
+    every at, caption in captions { @cues[old @cues.size + at].caption == caption }
+  }
+
+  // One word is only refused when the film has run out.
+  claim if not result and captions.size == 1 and layout.is_one_word(captions[0]) { @is_full() }
 
   size_before = @cues.size
   for caption in captions {
@@ -80,10 +109,18 @@ pub fn Track.add_all(edit self, captions: [Caption], tempo: Tempo) -> Bool {
 fn Track.add(edit self, caption: Caption, tempo: Tempo) -> Bool {
   proved require layout.fits(caption, @limits.max_chars), layout.holds_no_early_end(caption)
   claim @limits == old @limits
+  claim (old @cues).is_prefix_of(@cues)
+  claim @cues.size == old @cues.size + if result { 1 } else { 0 }
+  claim if result { @cues[old @cues.size].caption == caption }
+  claim if not result and layout.is_one_word(caption) { @is_full() }
 
   start = Ms.of(@next_start(tempo)) else return false
   rate = @limits.pacing.rate.at(tempo.rate_level(start))
   end = start + speaking_ms(caption.word_count(), rate)
+  prove if layout.is_one_word(caption) {
+    (end - start - 1) * @limits.pacing.rate.low.units < 1_000_000
+  }
+
   if end > @limits.film_length { return false }
   @cues.push(Cue { start, end, caption })
   true
@@ -91,6 +128,8 @@ fn Track.add(edit self, caption: Caption, tempo: Tempo) -> Bool {
 
 // The film opens as if a sentence had just ended.
 fn Track.next_start(self, tempo: Tempo) -> Int {
+  claim result <= @silent_from() + @limits.pacing.sentence_pause.high
+
   pacing = @limits.pacing
   last = @cues.last() else return pacing.sentence_pause.at(tempo.pause_level(0))
   pause = if last.ends_sentence() { pacing.sentence_pause } else { pacing.pause }
@@ -99,5 +138,7 @@ fn Track.next_start(self, tempo: Tempo) -> Int {
 
 // How long the words take to say, to the nearest millisecond.
 fn speaking_ms(word_count: Int, rate: Rate) -> Int {
+  claim if word_count == 1 { (result - 1) * rate.units < 1_000_000 }
+
   (2_000_000 * word_count + rate.units) / (2 * rate.units)
 }
