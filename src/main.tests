@@ -95,6 +95,24 @@ test "the file keeps every rule, whatever the options" (request: Request) with s
   })
 }
 
+test "words that look like parts of SubRip, or have a mark inside, leave the file readable"
+    with scenarios {
+  with_tool(() => {
+    scenarios.write_file("odd", "2 -- > 00:00:01,000\r3.14\u{2028}u.s\u{85}so,")
+    cues = read_cues(run_command("--words odd --max-chars 13 --length 2m").stdout)
+    for at, cue in cues {
+      expect 1 <= cue.lines.size <= 2
+      expect cue.lines.all(
+        line => not line.contains("-->") and line.bytes.all(byte => ' ' <= byte <= '~')
+      )
+
+      next = cues.get(at + 1) else continue
+      ends_sentence = cue.lines.join(" ").bytes.last() is some('.' | '?' | '!')
+      expect (next.start - cue.end >= 600) == ends_sentence
+    }
+  })
+}
+
 // People keep a seed in place of a file, so a change to this output is a change that they'd notice.
 test "a seed always gives this track" with scenarios {
   expected = """
