@@ -16,11 +16,15 @@ pub fn generate(film: Film, word_list: Str) -> Track uses nothing {
 
   // The dialogue goes on until the film runs out, and its last sentence is finished.
   claim if succeeds { result.is_full() and result.is_finished() }
+  claim terminates
 
   vocabulary = Vocabulary.parse(word_list, film.limits.max_chars)
   var rng = random.new(film.seed), spoken = Track(film.limits)
   pace = Tempo(edit rng, film.scene_length, film.schedule)
-  while say(edit spoken, Sentence.draw(edit rng, vocabulary), pace) {}
+  while say(edit spoken, Sentence.draw(edit rng, vocabulary), pace) {
+    decreases film.limits.film_length - spoken.silent_from()
+  }
+
   spoken
 }
 
@@ -28,13 +32,15 @@ pub fn generate(film: Film, word_list: Str) -> Track uses nothing {
 fn say(edit spoken: Track, take whole: Sentence, pace: Tempo) -> Bool {
   claim spoken.limits == old spoken.limits
   claim if result {
-    spoken.is_finished()
+    spoken.is_finished() and spoken.silent_from() > (old spoken).silent_from()
   } else {
     spoken.cues == old spoken.cues and spoken.is_full()
   }
 
   var shown = whole
   while not spoken.add_all(captions_of(shown, spoken.limits.max_chars), pace) {
+    decreases shown.word_count()
+
     shown = shown.shortened() else return false
   }
 

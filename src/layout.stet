@@ -85,11 +85,16 @@ fn wrap_evenly(words: [Text], max_chars: Int) -> List<Text>? {
   claim if result is some(found) and words.size == 1 { found == words }
 
   var lines = try wrap(words, max_chars)
+  spec var width = max_chars
   while lines.size > 1 {
+    invariant every line in lines { line.char_count() <= width }
+    decreases width
+
     widest = lines.map(line => line.char_count()).max() else panic("there are lines")
     narrower = wrap(words, widest - 1) else break
     if narrower.size > lines.size { break }
     lines = narrower
+    spec width = widest - 1
   }
 
   lines
