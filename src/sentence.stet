@@ -72,7 +72,6 @@ fn capitalized(word: Str) -> Text {
   claim if is_bare_word(word) { is_bare_word(result) }
 
   (first, size) = word.bytes.decode_char(0) else panic("a Str is UTF-8")
-  prove if word[0] < 128 { Int(first) == word[0] } else { Int(first) >= 128 }
   capital = unicode.title_char(first)
 
   // Spaces, line breaks and end marks all come before A. The tests try every character.

@@ -28,16 +28,9 @@ pub fn encode(cues: [Cue]) -> Text {
     }
 
     text.add("\n")
-    prove cues[..at + 1][..at] == cues[..at]
-    prove file_lines(cues[..at + 1])
-      == file_lines(cues[..at])
-        + [signed_decimal(at + 1), timestamp_of(cue.start) + " --> " + timestamp_of(cue.end)]
-        + cue.caption.lines
-        + [""]
-    prove headed == joined(
-      file_lines(cues[..at])
-        + [signed_decimal(at + 1), timestamp_of(cue.start) + " --> " + timestamp_of(cue.end)]
-    )
+    spec up_to_words = file_lines(cues[..at]) + heading(at + 1, cue)
+    prove headed == joined(up_to_words)
+    prove file_lines(cues[..at + 1]) == up_to_words + cue.caption.lines + [""]
   }
 
   text
@@ -46,8 +39,11 @@ pub fn encode(cues: [Cue]) -> Text {
 // For each cue: its number, its times, its own lines and an empty one.
 spec fn file_lines(cues: [Cue]) -> [[u8]] {
   cue = cues.last() else return []
-  timing = timestamp_of(cue.start) + " --> " + timestamp_of(cue.end)
-  file_lines(cues[..cues.size - 1]) + [signed_decimal(cues.size), timing] + cue.caption.lines + [""]
+  file_lines(cues[..cues.size - 1]) + heading(cues.size, cue) + cue.caption.lines + [""]
+}
+
+spec fn heading(number: Int, cue: Cue) -> [[u8]] {
+  [signed_decimal(number), timestamp_of(cue.start) + " --> " + timestamp_of(cue.end)]
 }
 
 // The time as HH:MM:SS,mmm.
@@ -76,7 +72,6 @@ proof fn lines_read_back(lines: [[u8]]) {
   if lines.size > 0 {
     lines_read_back(lines[1..])
     prove joined(lines) == lines[0] + ['\n'] + joined(lines[1..])
-    parts_join(lines[0], '\n', joined(lines[1..]))
   }
 }
 
@@ -98,7 +93,6 @@ fn timestamp(time: Ms) -> Text {
   prove timestamp_of(time)[..2] == zero_padded(hours, 2)
   prove timestamp_of(time)[3..5] == zero_padded(minutes, 2)
   prove timestamp_of(time)[6..8] == zero_padded(seconds, 2)
-  prove timestamp_of(time)[9..] == zero_padded(time % 1000, 3)
   prove parsed_int(zero_padded(hours, 2)) == hours
   prove parsed_int(zero_padded(minutes, 2)) == minutes
   prove parsed_int(zero_padded(seconds, 2)) == seconds
