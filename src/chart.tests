@@ -75,6 +75,13 @@ test "a marked scene is shaded, as far as the end of the film" {
   expect svg.count(">quiet<") == 2
 }
 
+test "a busy scene has its own shade, and a narrow one no label" {
+  schedule = Schedule([TimeRange { low: 1000, high: 1300 }], [], 10_000)
+  svg = draw(Film { ..short_film(), schedule }, [cue(0, 1000, "A.")])
+  expect svg.contains(`<rect x="164" y="80" width="30" height="270" fill="#fde6dc"`)
+  expect not svg.contains(">busy<")
+}
+
 test "a track with no pauses has no legend for them" {
   svg = draw(short_film(), [cue(0, 1000, "A.")])
   expect svg.contains("1 word in 1 cue<") and not svg.contains("a sentence")

@@ -229,6 +229,25 @@ test "a track that can't be saved ends the tool with 3" with scenarios {
   })
 }
 
+test "an output replaces an existing file" with scenarios {
+  with_tool(() => {
+    expect run_command("--length 7s -o bad --chart words") == CommandResult {}
+    expect read_file("bad") == run_command("--length 7s").stdout
+    expect read_file("words") is some(svg) and svg.starts_with("<svg ")
+  })
+}
+
+test "the track stays if the chart can't be saved" with scenarios {
+  with_tool(() => {
+    expect run_command("--length 7s -o film.srt --chart missing/pace.svg") == CommandResult {
+      exit_code: 3,
+      stderr: "pace: \"missing/pace.svg\": no such file or folder\n",
+    }
+
+    expect read_file("film.srt") == run_command("--length 7s").stdout
+  })
+}
+
 test "a reader that goes away ends the tool with 141" with scenarios {
   with_tool(() => {
     process = start_command("")

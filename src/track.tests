@@ -14,6 +14,11 @@ fn steady_track(film_length: Ms, rate: Rate = 2) -> Track {
 }
 
 fn Track.say(edit self, lines: [Str]) -> Bool {
+  proved require every line in lines {
+    layout.fits(Caption { lines: [line] }, @limits.max_chars)
+      and layout.holds_no_early_end(Caption { lines: [line] })
+  }
+
   var rng = random.new(1)
   @add_all(
     lines.map(line => Caption { lines: [line] }),
