@@ -4,6 +4,7 @@
 - Who says which scenes are busy or quiet? The seed does, and `--busy` and `--quiet` override it where a tester wants a scene in a known place.
 - Which subtitle format? SubRip (.srt). It has no time for each word, so "words don't overlap" is kept as "cues don't overlap, and each lasts as long as its words take to say".
 - What is a character? A Unicode code point, so spaces, punctuation and combining accents all count.
+- What about a listed word that has its own comma, such as `so,`? It's accepted and written as given, so that comma doesn't end a cue. Refusing it would also catch a list that's separated by commas.
 
 ## Rules that must always hold
 1. No two cues overlap.
@@ -12,10 +13,11 @@
 4. No line is longer than the character limit, and no cue has more than two lines.
 5. The pace stays within the ranges that I asked for and drifts without jumps: quicker in busy scenes, slower in quiet ones.
 6. The same seed and options give me the same files.
+7. The dialogue goes on until the film has no time for a pause and a word, and its last sentence is finished.
 
 ## Other rules
 - The film opens with a sentence pause. A film with no time for that and one word is refused.
-- A sentence ends in `.`, `?` or `!`, and always ends its cue. A comma also ends a cue.
+- A sentence ends in `.`, `?` or `!`, and always ends its cue. The comma after a phrase also ends a cue.
 - A phrase that needs several lines has them evened out, and goes on in another cue after two.
 - The last sentence is cut short to fit the film, and keeps its end mark.
 - Every word takes the same time at a given rate, and a cue has no shortest length but that. A one-word cue can be very brief.

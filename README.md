@@ -28,17 +28,29 @@ Give one value in place of LOW..HIGH to hold it steady. The exit code is 2 if th
 The track is built in memory. The longest film takes under a second and about 25 MB at the default pace, while 10 hours at 1000 words per second take 12 seconds and 1 GB.
 
 ## What's proved
-For the cues that are generated, with any seed, word list and options:
+For the cues that are generated, with any seed, and any word list and options that are accepted:
 - No two cues overlap. Each ends after it starts, on whole milliseconds, within the film.
-- The gap after a cue that ends in `.`, `?` or `!` is within `--sentence-pause`. Every other gap is within `--pause`, and so is shorter than any gap after a sentence.
-- Each cue has one or two lines, and none has more than `--max-chars` characters.
+- The gap after a cue that ends in `.`, `?` or `!` is within `--sentence-pause`, and so is the silence that opens the film. Every other gap is within `--pause`, and so is shorter than any gap after a sentence.
+- Only a cue's last word can end in `.`, `?` or `!`, so no sentence ends without its pause. Refusing other scripts' end marks, and a mark inside closing quotes, is only tested.
+- Each cue has one or two lines, and none has more than `--max-chars` characters. No line is empty, starts with a space, or has a line feed, a carriage return or another byte below a space. Keeping out Unicode's other line breaks and spaces, and `-->`, is only tested.
 - Each cue's words per second are within `--rate`, give or take half a millisecond of its length. Counting its words is only tested.
+- The dialogue fills the film. The silence at the end is shorter than the longest sentence pause plus one word at the slowest rate, so only a film that's shorter than that can have no cues. The last cue ends a sentence.
+- Generating the cues never loops forever.
+
+Before and after that:
+- The generator's settings have the seed, length, ranges, character limit, scene length and marked scenes that the options gave. Marked scenes keep their moods, and never overlap. What the generator does with the seed and the scenes is only tested.
+- The SubRip text has exactly these lines for each cue: its number, its times, its own lines and an empty one. Each timestamp reads back as the same millisecond.
+- Each point of the chart's rate that counts pauses covers a stretch of at least the time that the chart asks for, unless it's the only point. That the chart asks for 15 seconds or more is only tested.
 
 ## What's only tested
-- Reading the options and the word list, and writing the cues as SubRip. The tests read the file back, and check the rules above on it.
-- That dialogue fills the film, and its last sentence is finished.
-- That the pace drifts smoothly, and follows the busy and quiet scenes.
+- Reading the options and the word list, accepting the valid ones, and saving or printing the text. The tests run the whole command, read the file back, and check the rules on it.
+- That the pace drifts smoothly, at the speed that `--scene-length` sets, and follows the busy and quiet scenes, easing over a sixth of that length. The tests try scene lengths from 120 ms to 20 hours.
+- That sentences vary, use the listed words, and are laid out in even lines.
 - That the same seed and options give the same files. The compiler also checks that generating the cues uses no clock, file or outside randomness.
-- The chart.
+- The rest of the chart, including its limit of 1000 points a line.
 
-Two things are checked at run time: that each word which was accepted fits on a line with its punctuation, and that the drift stays within its range.
+## What's checked at run time
+The proofs don't rule out a panic. These would stop the tool with one, before it writes the track:
+- An accepted word doesn't fit on a line with its punctuation.
+- The drift leaves its range.
+- A sentence's capital turns a letter into an ASCII space, control or end mark. The proofs about lines and sentence ends rely on this check, and a test tries every character.
