@@ -229,6 +229,15 @@ test "a track that can't be saved ends the tool with 3" with scenarios {
   })
 }
 
+// The system won't even say whether this exists, just as for a file in a folder that's locked.
+const overlong_name: Text = "x".repeat(300)
+
+test "a track whose name can't be looked up ends the tool with 3" with scenarios {
+  with_tool(() => {
+    expect run_command("-o {overlong_name} --words words").exit_code == 3
+  })
+}
+
 test "an output replaces an existing file" with scenarios {
   with_tool(() => {
     expect run_command("--length 7s -o bad --chart words") == CommandResult {}
