@@ -238,6 +238,18 @@ test "a track whose name can't be looked up ends the tool with 3" with scenarios
   })
 }
 
+// It doesn't matter why the file can't be used, or what other files are named.
+test "a bad output ends the tool with 3, and a bad word list with 2" with scenarios {
+  bad = each("{overlong_name}", "missing/name", "words/name", ".")
+  (culprit, exit_code) = each(("--out", 3), ("--chart", 3), ("--words", 2))
+  var arguments = "--length 7s {culprit} {bad}"
+  for (option, file) in [("--out", "empty"), ("--chart", "bad"), ("--words", "words")] {
+    if option != culprit and each(false, true) { arguments += " {option} {file}" }
+  }
+
+  with_tool(() => { expect run_command(arguments).exit_code == exit_code })
+}
+
 test "an output replaces an existing file" with scenarios {
   with_tool(() => {
     expect run_command("--length 7s -o bad --chart words") == CommandResult {}
