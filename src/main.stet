@@ -12,12 +12,12 @@ import ./vocabulary
 type Failure = refused(Text) | write_failed(Text)
 
 fn run(options: Options) {
+  word_list = read_word_list(options.words)
   refuse_same_file(options.out, options.words, "--out and --words")
   refuse_same_file(options.chart, options.words, "--chart and --words")
   refuse_same_file(options.chart, options.out, "--chart and --out")
 
   film = options.film() catch e { fail Failure.refused(e.message) }
-  word_list = read_word_list(options.words)
   spoken = dialogue.generate(film, word_list) catch e {
     fail Failure.refused(match e {
       :no_words => "the word list has no words"
@@ -46,9 +46,10 @@ fn write(path: Path?, text: Str) {
   io.save_or_print(path, add => add(text)) catch e { fail Failure.write_failed("{e}") }
 }
 
+// The word list has been read by now, so a name that can't be looked up is an output's.
 fn refuse_same_file(first: cli.File?, second: cli.File?, names: Str) {
   (some(one), some(other)) = (first, second) else return
-  is_same = io.is_same_file(one.path(), other.path()) catch e { fail Failure.refused("{e}") }
+  is_same = io.is_same_file(one.path(), other.path()) catch e { fail Failure.write_failed("{e}") }
   if is_same { fail Failure.refused("{names} are the same file") }
 }
 
