@@ -16,6 +16,10 @@ fn run(options: Options) {
   refuse_same_file(options.out, options.words, "--out and --words")
   refuse_same_file(options.chart, options.words, "--chart and --words")
   refuse_same_file(options.chart, options.out, "--chart and --out")
+  if options.out is none {
+    refuse_printing_into(options.words, "--words")
+    refuse_printing_into(options.chart, "--chart")
+  }
 
   film = options.film() catch e { fail Failure.refused(e.message) }
   spoken = dialogue.generate(film, word_list) catch e {
@@ -51,6 +55,20 @@ fn refuse_same_file(first: cli.File?, second: cli.File?, names: Str) {
   (some(one), some(other)) = (first, second) else return
   is_same = io.is_same_file(one.path(), other.path()) catch e { fail Failure.write_failed("{e}") }
   if is_same { fail Failure.refused("{names} are the same file") }
+}
+
+// A shell may have pointed standard output at the file.
+fn refuse_printing_into(file: cli.File?, name: Str) {
+  named = file else return
+  is_same = is_standard_output(named.path()) catch e { fail Failure.write_failed("{e}") }
+  if is_same {
+    fail Failure.refused("{name} and standard output are the same file")
+  }
+}
+
+// A device doesn't count, since a terminal or /dev/null can be shared with nothing lost.
+fn is_standard_output(path: Path) -> Bool {
+  io.stat(path)?.kind is some(:file | :pipe) and io.is_same_file(path, "/dev/stdout")
 }
 
 // Prints the message on standard error, with any control characters escaped, and returns the code.
