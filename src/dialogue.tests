@@ -116,3 +116,13 @@ test "a cue takes the rate at its start, and a pause the pace at the end of the 
     silent_from = cue.end
   }
 }
+
+test "two word lists that were joined, each with a byte-order mark, give their own words" {
+  film = film_of(1, minute, max_chars: 6)
+  joined = "\u{feff}one two\r\n" + "\u{feff}\r\nthree\r\n"
+  expect generate(film, joined).cues == generate(film, "one two three").cues
+}
+
+test "a zero-width space isn't spoken as a word" {
+  expect generate(film_of(1, minute), "one \u{200b} two") fails :bad_word(1, "\u{200b}", _)
+}
