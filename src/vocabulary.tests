@@ -22,6 +22,38 @@ test "every kind of line break ends a word" {
   expect Vocabulary.parse("{line_break}a{line_break}b{line_break}", 42).words == ["a", "b"]
 }
 
+// Every character that shows nothing by itself, as Unicode lists them.
+fn blanks() -> List<Char> {
+  var found = List<Char>()
+  for name in ["White_Space", "Control", "Default_Ignorable_Code_Point"] {
+    ranges = unicode.property_ranges(name) else panic("Unicode has it")
+    for range in ranges.chunks(2) {
+      for code in range[0]..=range[1] { found.push(Char.of(u32(code)) else panic("a character")) }
+    }
+  }
+
+  found
+}
+
+test "blank characters never make a word, alone or together" {
+  neighbor = each("", "\u{200b}", "\u{fe0f}")
+  for blank in blanks() {
+    vocabulary = Vocabulary.parse("a {blank}{neighbor} b", 42) catch _ { continue }
+    expect vocabulary.words == ["a", "b"]
+  }
+}
+
+test "lists with byte-order marks give the same words when they're joined" {
+  parts = List.filled_by(3, _ => each("", "a", "\r\nb c\r\n", "d\n")) + ["z"]
+  joined = parts.map(part => "\u{feff}{part}").join("")
+  expect Vocabulary.parse(joined, 42).words == parts.join(" ").words().map(word => Text(word))
+}
+
+test "a word may have a joiner or a soft hyphen in it" {
+  word = each("👩\u{200d}💻", "می\u{200c}روم", "co\u{ad}op", "❤\u{fe0f}")
+  expect Vocabulary.parse(word, 42).words == [word]
+}
+
 test "a word can't break the file's format" {
   expect Vocabulary.parse("a-->b", 42) fails :bad_word(1, "a-->b", :timing_arrow)
   expect Vocabulary.parse(each("a\u{0}", "\u{1b}[m", "a\u{7f}", "\u{9b}m"), 42) fails :bad_word(
