@@ -25,7 +25,8 @@
 - Times in options are whole milliseconds, and rates have at most three decimal places. Finer ones are refused, not rounded.
 - A marked scene keeps the rate in the top or bottom third of its range, and the pauses in the opposite third. It eases in and out over a sixth of `--scene-length`, centered on each edge, so a shorter scene has less effect.
 - Marked scenes may touch, or run past the end of the film. They're refused if they overlap, are empty or start after the film.
-- A word list is refused, naming the word, if one looks like the end of a sentence (`Mr.`), has `-->` or a control character, or leaves no room on a line for a punctuation mark. The built-in words need `--max-chars` of 11 or more.
+- A word list is refused, naming the word, if one looks like the end of a sentence (`Mr.`), has `-->` or a control character, is invisible (a lone zero-width space), or leaves no room on a line for a punctuation mark. The built-in words need `--max-chars` of 11 or more.
+- A byte-order mark anywhere in a word list counts as a space, so lists can be joined.
 - Words are written as given, apart from a sentence's capital. SubRip has no escapes, so a player may take `<i>` as markup.
 - The chart is measured from the cues, and averaged to at most 1000 points a line. The rate that counts pauses is averaged over 15 seconds or more, or over all of the dialogue if there's less.
 - An output replaces an existing file, but is refused if it's the word list or the other output. That includes a printed track, if it's redirected to a file or a pipe. The track is written first, and stays if the chart then fails. Neither is written if the system won't look up the chart's name.

@@ -124,5 +124,5 @@ test "two word lists that were joined, each with a byte-order mark, give their o
 }
 
 test "a zero-width space isn't spoken as a word" {
-  expect generate(film_of(1, minute), "one \u{200b} two") fails :bad_word(1, "\u{200b}", _)
+  expect generate(film_of(1, minute), "one \u{200b} two") fails :bad_word(1, "\u{200b}", :invisible)
 }

@@ -16,6 +16,7 @@ pub spec fn is_bare_word(text: [u8]) -> Bool {
 
 pub table Fault     | message: Str {
   control_character | "has a control character"
+  invisible         | "has only invisible characters"
   timing_arrow      | "has -->, which would be read as a cue's timing"
   ends_sentence     | "would look like the end of a sentence"
   too_long          | "is too long for a line, with a punctuation mark after it"
@@ -23,10 +24,11 @@ pub table Fault     | message: Str {
 
 pub type Error = no_words | bad_word(line_number: Int, word: Text, fault: Fault)
 
-// Reads words that are separated by spaces or line breaks.
+// Reads words that are separated by spaces or line breaks. A byte-order mark counts as a space,
+// since lists that were joined have one at the start of each.
 pub fn Vocabulary.parse(text: Str, max_chars: Int) -> Vocabulary {
   var words = List<Text>()
-  for index, line in text.trim_prefix("\u{feff}").lines() {
+  for index, line in text.replace("\u{feff}", " ").lines() {
     for word in unicode.words(line) {
       if fault_in(word, max_chars) is some(fault) { fail Error.bad_word(index + 1, word, fault) }
       words.push(word)
@@ -49,6 +51,7 @@ fn fault_in(word: Str, max_chars: Int) -> Fault? {
   // The proofs can follow the two tests of bytes, but not the wider ones in Unicode's tables.
   if word.bytes.any(byte => byte <= ' ') { return :control_character }
   if word.chars.any(c => unicode.category(c) is :control) { return :control_character }
+  if word.chars.all(c => unicode.is_default_ignorable(c)) { return :invisible }
   if word.contains("-->") { return :timing_arrow }
   if word.bytes.last() is some('.' | '?' | '!') { return :ends_sentence }
   if looks_like_sentence_end(word) { return :ends_sentence }
