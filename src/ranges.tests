@@ -19,6 +19,11 @@ test "refuses rates that are backward, too slow, too fast or too fine" {
   expect RateRange.read(each("3..2", "0..2", "-1", "1000.001", "1.0001", "nan", "", "..2")) is none
 }
 
+test "a third dot isn't taken for a decimal point" {
+  expect TimeRange.read("0s...5m") is none
+  expect RateRange.read("0.1...5") is none
+}
+
 test "a range reads back what it prints" (times: TimeRange, rates: RateRange) {
   expect TimeRange.read("{times}") == times
   expect RateRange.read("{rates}") == rates
