@@ -24,6 +24,15 @@ test "a third dot isn't taken for a decimal point" {
   expect RateRange.read("0.1...5") is none
 }
 
+test "whatever comes between two ends, a range is refused or has just those ends" {
+  between = List.filled_by(each(0..=3), _ => each(".", " ", "=", "-")).join("")
+  (before, after) = each(("..", ""), ("", ".."))
+  separator = "{before}{between}{after}"
+  (times, rates) = (TimeRange { low: 0, high: 5000 }, RateRange { low: 0.1, high: 5 })
+  expect (TimeRange.read("{each("0", "0s")}{separator}5s") else times) == times
+  expect (RateRange.read("0.1{separator}5") else rates) == rates
+}
+
 test "a range reads back what it prints" (times: TimeRange, rates: RateRange) {
   expect TimeRange.read("{times}") == times
   expect RateRange.read("{rates}") == rates
