@@ -22,7 +22,8 @@
 - The last sentence is cut short to fit the film, and keeps its end mark.
 - Every word takes the same time at a given rate, and a cue has no shortest length but that. A one-word cue can be very brief.
 - A cue's rate is the pace at its start, and a pause is the pace at the end of the cue before it.
-- Times in options are whole milliseconds, and rates have at most three decimal places. Finer ones are refused, not rounded.
+- Times in options are whole milliseconds, and rates have at most three decimal places. Finer ones are refused, not rounded, though any part of a microsecond is ignored.
+- A range with three dots is refused, since `0s...5s` could end at 5s or at .5s.
 - A marked scene keeps the rate in the top or bottom third of its range, and the pauses in the opposite third. It eases in and out over a sixth of `--scene-length`, centered on each edge, so a shorter scene has less effect.
 - Marked scenes may touch, or run past the end of the film. They're refused if they overlap, are empty or start after the film.
 - A word list is refused, naming the word, if one looks like the end of a sentence (`Mr.`), has `-->` or a control character, is invisible (a lone zero-width space), or leaves no room on a line for a punctuation mark. The built-in words need `--max-chars` of 11 or more.

@@ -43,7 +43,8 @@ pub fn RateRange.at(self, level: Level) -> Rate {
 }
 
 // A single value stands for a range that holds only that value.
-fn range_ends(text: Str) -> (Str, Str) {
+fn range_ends(text: Str) -> (Str, Str)? {
+  if text.contains("...") { return none }  // The third dot would pass for a decimal point.
   (low, high) = text.cut_text("..")
   (low, high else low)
 }
@@ -56,7 +57,7 @@ pub TimeRange is FromText {
   misfit = "must be LOW..HIGH, such as 80ms..1.5s, in whole milliseconds below 100h"
 
   fn read(text: Str) -> TimeRange? {
-    (low_text, high_text) = range_ends(text)
+    (low_text, high_text) = try range_ends(text)
     low = try whole_ms(try time.parse_duration(low_text))
     high = try whole_ms(try time.parse_duration(high_text))
     if low <= high { TimeRange { low, high } } else { none }
@@ -73,7 +74,7 @@ pub RateRange is FromText {
   misfit = "must be LOW..HIGH, such as 1.8..3.6, from 0.001 to 1000 in steps of 0.001"
 
   fn read(text: Str) -> RateRange? {
-    (low_text, high_text) = range_ends(text)
+    (low_text, high_text) = try range_ends(text)
     low = try Rate.of(try Thousandths.read(low_text))
     high = try Rate.of(try Thousandths.read(high_text))
     if low <= high { RateRange { low, high } } else { none }
