@@ -4,7 +4,8 @@
 - Who says which scenes are busy or quiet? The seed does, and `--busy` and `--quiet` override it where a tester wants a scene in a known place.
 - Which subtitle format? SubRip (.srt). It has no time for each word, so "words don't overlap" is kept as "cues don't overlap, and each lasts as long as its words take to say".
 - What is a character? A Unicode code point, so spaces, punctuation and combining accents all count.
-- What about a listed word that has its own comma, such as `so,`? It's accepted and written as given, so that comma doesn't end a cue. Refusing it would also catch a list that's separated by commas.
+- Should a listed word that ends in its own comma be refused? It's accepted and written as given. So the list `apple, pear, plum` gives text such as `pear,,` and `pear,?`, and commas that don't end a cue. Refusing it would catch that mistake, but also stop a tester who wants such text.
+- Should a short marked scene get its full pace? It eases over a sixth of `--scene-length`, however short it is. So `--seed 4 --scene-length 1h --busy 5m..6m` is slower than the middle of the range, though the chart shades it as busy. A scene at the very start or end of the film eases there too. The alternative is a quicker change of pace, or refusing a scene that's shorter than its easing.
 
 ## Rules that must always hold
 1. No two cues overlap.

@@ -25,14 +25,14 @@ Build it with `stet build`, which writes tmp/main. Then:
 
 Give one value in place of LOW..HIGH to hold it steady. The exit code is 2 if the options or the word list are refused, and 3 if an output can't be written.
 
-The track is built in memory. The longest film takes under a second and about 25 MB at the default pace, while 10 hours at 1000 words per second take 12 seconds and 1 GB.
+The track is built in memory. The longest film takes under a second and about 25 MB at the default pace, while 10 hours at 1000 words per second take 12 seconds and 1 GB, and the longest film at that pace about 10 GB.
 
 ## What's proved
 For the cues that are generated, with any seed, and any word list and options that are accepted:
 - No two cues overlap. Each ends after it starts, on whole milliseconds, within the film.
 - The gap after a cue that ends in `.`, `?` or `!` is within `--sentence-pause`, and so is the silence that opens the film. Every other gap is within `--pause`, and so is shorter than any gap after a sentence.
 - Only a cue's last word can end in `.`, `?` or `!`, so no sentence ends without its pause. Refusing other scripts' end marks, and a mark inside closing quotes, is only tested.
-- Each cue has one or two lines, and none has more than `--max-chars` characters. No line is empty, starts with a space, or has a line feed, a carriage return or another byte below a space. Keeping out Unicode's other line breaks and spaces, and `-->`, is only tested.
+- Each cue has one or two lines, and none has more than `--max-chars` characters. No line is empty, starts with a space, or has a line feed, a carriage return or another byte below a space. Keeping out Unicode's other line breaks and spaces, invisible words and `-->` is only tested.
 - Each cue's words per second are within `--rate`, give or take half a millisecond of its length. Counting its words is only tested.
 - The dialogue fills the film. The silence at the end is shorter than the longest sentence pause plus one word at the slowest rate, so only a film that's shorter than that can have no cues. The last cue ends a sentence.
 - Generating the cues never loops forever.
@@ -44,6 +44,7 @@ Before and after that:
 
 ## What's only tested
 - Reading the options and the word list, accepting the valid ones, and saving or printing the text. The tests run the whole command, read the file back, and check the rules on it.
+- That an output never overwrites the word list or the other output, and the exit codes.
 - That the pace drifts smoothly, at the speed that `--scene-length` sets, and follows the busy and quiet scenes, easing over a sixth of that length. The tests try scene lengths from 120 ms to 20 hours.
 - That sentences vary, use the listed words, and are laid out in even lines.
 - That the same seed and options give the same files. The compiler also checks that generating the cues uses no clock, file or outside randomness.
