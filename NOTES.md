@@ -1,9 +1,6 @@
 # Notes
 
 ## Open questions about the spec
-- Who says which scenes are busy or quiet? The seed does, and `--busy` and `--quiet` override it where a tester wants a scene in a known place.
-- Which subtitle format? SubRip (.srt). It has no time for each word, so "words don't overlap" is kept as "cues don't overlap, and each lasts as long as its words take to say".
-- What is a character? A Unicode code point, so spaces, punctuation and combining accents all count.
 - Should a listed word that ends in its own comma be refused? It's accepted and written as given. So the list `apple, pear, plum` gives text such as `pear,,` and `pear,?`, and commas that don't end a cue. Refusing it would catch that mistake, but also stop a tester who wants such text.
 - Should a short marked scene get its full pace? It eases over a sixth of `--scene-length`, however short it is. So `--seed 4 --scene-length 1h --busy 5m..6m` is slower than the middle of the range, though the chart shades it as busy. A scene at the very start or end of the film eases there too. The alternative is a quicker change of pace, or refusing a scene that's shorter than its easing.
 
@@ -17,6 +14,10 @@
 7. The dialogue goes on until the film has no time for a pause and a word, and its last sentence is finished.
 
 ## Other rules
+- The seed picks which scenes are busy or quiet, except where `--busy` or `--quiet` marks one.
+- The format is SubRip (.srt). It has no time for each word, so "words don't overlap" means that cues don't overlap, and each lasts as long as its words take to say.
+- A character is a Unicode code point, so spaces, punctuation and combining accents all count.
+- Memory has no cap.
 - The film opens with a sentence pause. A film with no time for that and one word is refused.
 - A sentence ends in `.`, `?` or `!`, and always ends its cue. The comma after a phrase also ends a cue.
 - A phrase that needs several lines has them evened out, and goes on in another cue after two.
@@ -29,6 +30,6 @@
 - Marked scenes may touch, or run past the end of the film. They're refused if they overlap, are empty or start after the film.
 - A word list is refused, naming the word, if one looks like the end of a sentence (`Mr.`), has `-->` or a control character, is invisible (a lone zero-width space), or leaves no room on a line for a punctuation mark. The built-in words need `--max-chars` of 11 or more.
 - A byte-order mark anywhere in a word list counts as a space, so lists can be joined.
-- Words are written as given, apart from a sentence's capital. SubRip has no escapes, so a player may take `<i>` as markup.
+- Words are written as given, apart from a sentence's capital. That includes markup: SubRip has no escapes, so a player may take `<i>` as italics.
 - The chart is measured from the cues, and averaged to at most 1000 points a line. The rate that counts pauses is averaged over 15 seconds or more, or over all of the dialogue if there's less.
 - An output replaces an existing file, but is refused if it's the word list or the other output. That includes a printed track, if it's redirected to a file or a pipe. The track is written first, and stays if the chart then fails. Neither is written if the system won't look up the chart's name.
