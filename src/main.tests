@@ -162,6 +162,129 @@ test "marked scenes set the pace of the file's cues" with scenarios {
   })
 }
 
+// At the default --rate, the top third starts at 3.13 words per second, or 319 ms a word.
+test "a scene that's far shorter than --scene-length is busy in its middle half" with scenarios {
+  with_tool(() => {
+    cues = read_cues(run_command("--seed 4 --scene-length 1h --busy 5m..6m").stdout)
+    middle = cues.filter(cue => 315_000 <= cue.start <= 345_000)
+    expect middle.size > 0 and middle.all(cue => ms_per_word(cue) <= 319)
+  })
+}
+
+test "a film that's marked busy from end to end has no slow cue" with scenarios {
+  with_tool(() => {
+    for seed in 0..100 {
+      cues = read_cues(run_command("--seed {seed} --length 30s --busy 0s..30s").stdout)
+      expect cues.all(cue => ms_per_word(cue) <= 319)
+    }
+  })
+}
+
+fn expect_track(arguments: Str, expected: Str) {
+  with_tool(() => {
+    expect run_command(arguments) == CommandResult { stdout: expected }
+  })
+}
+
+test "a short scene eases quickly, whatever the scene length" with scenarios {
+  expected = """
+    1
+    00:00:02,152 --> 00:00:03,715
+    Enough a window,
+
+    2
+    00:00:04,071 --> 00:00:07,717
+    strange so mother said
+    truth from stranger.
+
+    3
+    00:00:08,714 --> 00:00:09,338
+    I secret.
+
+    4
+    00:00:10,335 --> 00:00:14,392
+    The can ask do she could do
+    after friend a but he so.
+
+    5
+    00:00:16,545 --> 00:00:17,586
+    Until house.
+
+
+    """
+
+  expect_track("--seed 158 --length 18s --scene-length 1h --busy 6s..12s", expected)
+}
+
+test "two short scenes that touch ease together" with scenarios {
+  expected = """
+    1
+    00:00:01,033 --> 00:00:04,638
+    Over believe understand ask let's kitchen
+    strange back secret keep so they?
+
+    2
+    00:00:05,675 --> 00:00:05,979
+    Mother,
+
+    3
+    00:00:06,136 --> 00:00:10,098
+    some her impossible yes it's the leave
+    that's somewhere sorry stop must okay.
+
+    4
+    00:00:12,358 --> 00:00:16,618
+    Heard car can't come
+    why window could river,
+
+    5
+    00:00:16,960 --> 00:00:18,910
+    us keep can must.
+
+
+    """
+
+  expect_track("--seed 256 --length 20s --busy 0s..8s --quiet 8s..14s", expected)
+}
+
+test "a scene that passes the film's end eases by the part that's within it" with scenarios {
+  expected = """
+    1
+    00:00:01,077 --> 00:00:02,657
+    Train were then you window?
+
+    2
+    00:00:03,734 --> 00:00:08,109
+    Mother anyone your doctor he said after
+    already together night I her must your.
+
+    3
+    00:00:10,146 --> 00:00:13,292
+    Secret did changed captain
+    before together ready.
+
+
+    """
+
+  expect_track("--seed 118 --length 14s --quiet 6s..1h", expected)
+}
+
+test "a scene that starts at 0 sets the opening pause" with scenarios {
+  expected = """
+    1
+    00:00:01,865 --> 00:00:04,188
+    Everything find careful yes careful.
+
+    2
+    00:00:06,068 --> 00:00:08,828
+    Us forget we it need believe?
+
+
+    """
+
+  expect_track("--length 9s --quiet 0s..9s", expected)
+}
+
 // How often the rate goes from the top third of 1..4 words per second to the bottom third, or back.
 fn count_swings(cues: [ReadCue]) -> Int {
   extremes = cues.map(cue => ms_per_word(cue)).filter(ms => ms < 333 or ms > 500)
