@@ -285,6 +285,35 @@ test "a scene that starts at 0 sets the opening pause" with scenarios {
   expect_track("--length 9s --quiet 0s..9s", expected)
 }
 
+test "a seed always gives this track, with scenes that have room for their easing" with scenarios {
+  expected = """
+    1
+    00:00:00,803 --> 00:00:03,337
+    Did would impossible to do
+    back take anyone maybe?
+
+    2
+    00:00:04,105 --> 00:00:06,299
+    Are let's she secret
+    understand everything no a.
+
+    3
+    00:00:07,404 --> 00:00:10,707
+    Had door must take try would where at,
+
+    4
+    00:00:11,066 --> 00:00:14,619
+    is try let's our together before nobody.
+
+
+    """
+
+  expect_track(
+    "--seed 5 --length 16s --scene-length 15s --busy 1s..6s --quiet 7s..15.999s",
+    expected,
+  )
+}
+
 // How often the rate goes from the top third of 1..4 words per second to the bottom third, or back.
 fn count_swings(cues: [ReadCue]) -> Int {
   extremes = cues.map(cue => ms_per_word(cue)).filter(ms => ms < 333 or ms > 500)

@@ -161,3 +161,113 @@ test "short scenes back to back still give a level" (
   tempo = tempo_of(seed, 30 * length, Schedule(busy, quiet, end))
   for time in 0..=end { expect 0 <= tempo.rate_level(time) <= top_level }
 }
+
+// A film made of stretches, each busy, quiet or unmarked. The last may run past the film's end.
+data Plan { seed: u64, scene_length: PlanSceneLength, stretches: Stretches, overrun: u8? }
+type Stretches = List<(StretchLength, scenes.Mood?)> where 1 <= it.size <= 8
+type StretchLength = Int where 1 <= it <= 100
+type PlanSceneLength = Int where 1 <= it <= 600
+
+// A marked scene, as far as it lies within the film.
+data Part { mood: scenes.Mood, low: Ms, high: Ms }
+
+data PlannedFilm { length: Ms, parts: List<Part>, marked: Tempo, drifting: Tempo }
+
+// All of a plan's times are multiplied by `scale`.
+fn Plan.film(self, scale: Int = 1) -> PlannedFilm {
+  var busy = List<TimeRange>(), quiet = List<TimeRange>(), parts = List<Part>(), end: Ms = 0
+  for at, (size, marked_mood) in @stretches {
+    low = end
+    end += size * scale
+    mood = marked_mood else continue
+    parts.push(Part { mood, low, high: end })
+    overrun = if at == @stretches.size - 1 { Int(@overrun else 0) } else { 0 }
+    span = TimeRange { low, high: end + overrun * scale }
+    if mood is :busy { busy.push(span) } else { quiet.push(span) }
+  }
+
+  PlannedFilm {
+    length: end,
+    parts,
+    marked: tempo_of(@seed, @scene_length * scale, Schedule(busy, quiet, end)),
+    drifting: tempo_of(@seed, @scene_length * scale),
+  }
+}
+
+// The same drift, in a scene that never ends.
+fn Tempo.at_full_pace(self, mood: scenes.Mood) -> Tempo {
+  always = TimeRange { low: 0, high: ranges.max_ms }
+  schedule = match mood {
+    :busy => Schedule([always], [], ranges.max_ms)
+    :quiet => Schedule([], [always], ranges.max_ms)
+  }
+
+  Tempo { ..self, schedule }
+}
+
+type Scale = Int where 1 <= it <= 300_000
+
+test "every marked scene has its pace in its middle half, and out to an end of the film" (
+  plan: Plan,
+  scale: Scale,
+) {
+  film = plan.film(scale)
+  for part in film.parts {
+    full = film.drifting.at_full_pace(part.mood)
+    quarter = (part.high - part.low).ceil_div(4)
+    first = if part.low == 0 { 0 } else { part.low + quarter }
+    last = if part.high == film.length { film.length } else { part.high - quarter }
+    for time in first..=last by scale {
+      for checked in [time, first + last - time] {
+        (rate, pause) = (film.marked.rate_level(checked), film.marked.pause_level(checked))
+        (higher, lower) = if part.mood is :busy { (rate, pause) } else { (pause, rate) }
+        expect 3 * higher >= 2 * top_level and 3 * lower <= top_level
+        expect film.marked.levels(checked) == full.levels(checked)
+      }
+    }
+  }
+}
+
+// A slow model of how far the easing reaches to each side of an edge, in twelfths of a millisecond.
+// It starts at half of a sixth of the scene length, and shrinks until it's out of every middle
+// half.
+fn modeled_reach(edge: Ms, parts: [Part], scene_length: Int) -> Int {
+  var reach = scene_length
+  for part in parts {
+    quarter = 3 * (part.high - part.low)
+    (first, last) = (12 * part.low + quarter, 12 * part.high - quarter)
+    while 12 * edge + reach > first and 12 * edge - reach < last { reach -= 1 }
+  }
+
+  reach
+}
+
+// How far the easing at an edge has got, from 0 to 1.
+fn modeled_progress(time: Ms, edge: Ms, reach: Int) -> F64 {
+  x = (F64(12 * (time - edge) + reach) / F64(2 * reach)).clamp(0.0, 1.0)
+  3.0 * x * x - 2.0 * x * x * x
+}
+
+test "each edge eases for as long as it can, up to a sixth of the scene length" (plan: Plan) {
+  film = plan.film()
+  var expected = List.filled_by(film.length + 1, time => F64(film.drifting.rate_level(time)))
+  for part in film.parts {
+    full = film.drifting.at_full_pace(part.mood)
+    reach_in = modeled_reach(part.low, film.parts, plan.scene_length)
+    reach_out = modeled_reach(part.high, film.parts, plan.scene_length)
+    for time, edit level in expected {
+      begun = if part.low == 0 { 1.0 } else { modeled_progress(time, part.low, reach_in) }
+      ended = if part.high == film.length {
+        0.0
+      } else {
+        modeled_progress(time, part.high, reach_out)
+      }
+
+      level += (begun - ended) * F64(full.rate_level(time) - film.drifting.rate_level(time))
+    }
+  }
+
+  for time, level in expected {
+    expect (F64(film.marked.rate_level(time)) - level).abs() <= 1.001  // Each level is rounded.
+  }
+}
