@@ -2,16 +2,16 @@
 
 ## Open questions about the spec
 - Should a listed word that ends in its own comma be refused? It's accepted and written as given. So the list `apple, pear, plum` gives text such as `pear,,` and `pear,?`, and commas that don't end a cue. Refusing it would catch that mistake, but also stop a tester who wants such text.
-- Should a short marked scene get its full pace? It eases over a sixth of `--scene-length`, however short it is. So `--seed 4 --scene-length 1h --busy 5m..6m` is slower than the middle of the range, though the chart shades it as busy. A scene at the very start or end of the film eases there too. The alternative is a quicker change of pace, or refusing a scene that's shorter than its easing.
 
 ## Rules that must always hold
 1. No two cues overlap.
 2. Every cue ends after it starts, on whole milliseconds, and lies within the film.
 3. The gap after a cue that ends a sentence is at least the sentence pause, and longer than any gap in the middle of a sentence.
 4. No line is longer than the character limit, and no cue has more than two lines.
-5. The pace stays within the ranges that I asked for and drifts without jumps: quicker in busy scenes, slower in quiet ones.
+5. The pace stays within the ranges that I asked for and drifts without jumps: quicker in busy scenes, slower in quiet ones. A quick change around a very short marked scene isn't a jump.
 6. The same seed and options give me the same files.
 7. The dialogue goes on until the film has no time for a pause and a word, and its last sentence is finished.
+8. In the middle half of every marked scene, the rate is in the top third of its range if it's busy and the bottom third if it's quiet, and the pauses are in the opposite third, give or take rounding.
 
 ## Other rules
 - The seed picks which scenes are busy or quiet, except where `--busy` or `--quiet` marks one.
@@ -26,7 +26,9 @@
 - A cue's rate is the pace at its start, and a pause is the pace at the end of the cue before it.
 - Times in options are whole milliseconds, and rates have at most three decimal places. Finer ones are refused, not rounded, though any part of a microsecond is ignored.
 - A range with three dots is refused, since `0s...5s` could end at 5s or at .5s.
-- A marked scene keeps the rate in the top or bottom third of its range, and the pauses in the opposite third. It eases in and out over a sixth of `--scene-length`, centered on each edge, so a shorter scene has less effect.
+- A marked scene has its full pace, which is that of a long scene of its mood, throughout its middle half, whatever lies beside it. Only the part that's within the film counts toward its length.
+- The pace eases in and out centered on each edge of a marked scene. That takes a sixth of `--scene-length`, or just enough less to reach into no scene's middle half.
+- There's no easing at the film's own ends. A scene that starts at 0 sets the opening pause, and one that reaches the film's end keeps its full pace to the end.
 - Marked scenes may touch, or run past the end of the film. They're refused if they overlap, are empty or start after the film.
 - A word list is refused, naming the word, if one looks like the end of a sentence (`Mr.`), has `-->` or a control character, is invisible (a lone zero-width space), or leaves no room on a line for a punctuation mark. The built-in words need `--max-chars` of 11 or more.
 - A byte-order mark anywhere in a word list counts as a space, so lists can be joined.

@@ -18,7 +18,7 @@ Build it with `stet build`, which writes tmp/main. Then:
 | `--pause LOW..HIGH` | 80ms..400ms | The gap between two cues of one sentence. |
 | `--sentence-pause LOW..HIGH` | 600ms..2.4s | The gap after a sentence. Its LOW must be above the HIGH of `--pause`. |
 | `--scene-length TIME` | 2m | About how long the pace takes to drift from busy to quiet. |
-| `--busy FROM..TO`, `--quiet FROM..TO` | none | Puts a busy or quiet scene in a known place. Both can be repeated. |
+| `--busy FROM..TO`, `--quiet FROM..TO` | none | Puts a busy or quiet scene in a known place. It has its full pace for at least its middle half, however short it is. Both can be repeated. |
 | `--max-chars N` | 42 | The most characters on a line. |
 | `-o FILE`, `--out FILE` | standard output | Where to save the track. |
 | `--chart FILE` | no chart | Where to save the chart. |
@@ -45,7 +45,7 @@ Before and after that:
 ## What's only tested
 - Reading the options and the word list, accepting the valid ones, and saving or printing the text. The tests run the whole command, read the file back, and check the rules on it.
 - That an output never overwrites the word list or the other output, and the exit codes.
-- That the pace drifts smoothly, at the speed that `--scene-length` sets, and follows the busy and quiet scenes, easing over a sixth of that length. The tests try scene lengths from 120 ms to 20 hours.
+- That the pace drifts smoothly, at the speed that `--scene-length` sets, and follows the busy and quiet scenes, easing over a sixth of that length, or less near a short scene. The tests try scene lengths from 120 ms to 20 hours, and random arrangements of scenes.
 - That sentences vary, use the listed words, and are laid out in even lines.
 - That the same seed and options give the same files. The compiler also checks that generating the cues uses no clock, file or outside randomness.
 - The rest of the chart, including its limit of 1000 points a line.

@@ -5,7 +5,7 @@ pub type Mood = busy | quiet
 pub data Scene { mood: Mood, span: TimeRange }
 
 // Scenes in the order that they're played. They don't overlap, so each moment has one mood at most.
-pub type Schedule { pub readonly scenes: List<Scene> }
+pub type Schedule { pub readonly scenes: List<Scene>, pub readonly film_length: Ms }
   claim every scene in @scenes { scene.span.low < scene.span.high }
   claim every at in 1..@scenes.size { @scenes[at - 1].span.high <= @scenes[at].span.low }
 
@@ -37,17 +37,55 @@ pub fn Schedule.new(busy: [TimeRange], quiet: [TimeRange], film_length: Ms) -> S
     if at > 0 and scenes[at - 1].span.high > scene.span.low { fail Error.overlapping }
   }
 
-  Schedule { scenes }
+  Schedule { scenes, film_length }
 }
 
-// How far the scene has taken over at this time, from 0 to 1. The easing is centered on each edge,
-// so one scene fades out just as its neighbor fades in, and they never add up to more than 1.
-pub fn Scene.presence(self, time: Ms, easing_ms: F64) -> F64 {
-  ease(F64(time - @span.low) / easing_ms) - ease(F64(time - @span.high) / easing_ms)
+// A change of pace that's centered on a scene's edge. It reaches `reach` twelfths of a millisecond
+// to each side, a unit in which both a quarter of a scene and half of the usual easing are whole.
+data Easing { edge: Ms, reach: Int }
+
+// A scene, with the easing at each of its edges. There's none at an end of the film.
+pub type EasedScene { pub readonly mood: Mood, ease_in: Easing?, ease_out: Easing? }
+
+pub fn Schedule.eased(self, scene_length: Ms) -> List<EasedScene> {
+  List.filled_by(@scenes.size, at => {
+    span = @scenes[at].span
+    EasedScene {
+      mood: @scenes[at].mood,
+      ease_in: @easing(at, span.low, scene_length),
+      ease_out: @easing(at, span.high, scene_length),
+    }
+  })
 }
 
-// Rises smoothly from 0 at -0.5 to 1 at 0.5.
-fn ease(offset: F64) -> F64 {
-  progress = (offset + 0.5).clamp(0.0, 1.0)
-  progress * progress * (3.0 - 2.0 * progress)
+// The easing at an edge of scene `at`. It takes a sixth of `scene_length`, or just enough less to
+// stay out of every scene's middle half. Only the scene's own and its neighbors' can be the
+// nearest.
+fn Schedule.easing(self, at: Size, edge: Ms, scene_length: Ms) -> Easing? {
+  if edge == 0 or edge >= @film_length { return none }
+
+  var reach: Int = scene_length
+  for near in max(at - 1, 0)..min(at + 2, @scenes.size) {
+    span = @scenes[near].span
+    end = min(span.high, @film_length)
+    gap = max(span.low - edge, edge - end)
+    reach = min(reach, 12 * gap + 3 * (end - span.low))
+  }
+
+  Easing { edge, reach }
+}
+
+// How far the scene has taken over at this time, from 0 to 1. An easing never gets ahead of one at
+// an earlier edge, so the scenes never add up to more than 1.
+pub fn EasedScene.presence(self, time: Ms) -> F64 {
+  (@ease_in?.progress(time) else 1.0) - (@ease_out?.progress(time) else 0.0)
+}
+
+// Rises smoothly from 0 to 1.
+fn Easing.progress(self, time: Ms) -> F64 {
+  offset = time - @edge
+  if 12 * offset <= -@reach { return 0.0 }
+  if 12 * offset >= @reach { return 1.0 }
+  share = F64(offset) / (F64(@reach) / 6.0) + 0.5
+  share * share * (3.0 - 2.0 * share)
 }

@@ -17,7 +17,26 @@ test "a scene needs some of the film's time" {
 }
 
 test "a scene eases in and out around its edges" {
-  scene = Scene { mood: :busy, span: span(100, 200) }
+  scene = Schedule([span(100, 200)], [], 300).eased(120)[0]
   times: List<Ms> = [0, 90, 100, 110, 190, 200, 210]
-  expect times.map(time => scene.presence(time, 20.0)) == [0.0, 0.0, 0.5, 1.0, 1.0, 0.5, 0.0]
+  expect times.map(time => scene.presence(time)) == [0.0, 0.0, 0.5, 1.0, 1.0, 0.5, 0.0]
+}
+
+// When each scene's easing in and out starts and stops, in milliseconds, at the default scene
+// length.
+fn easing_times(schedule: Schedule) -> List<(Int, Int)> {
+  schedule.eased(120_000).flat_map(scene => {
+    [scene.ease_in, scene.ease_out].filter_map(easing => {
+      easing.map(found => (found.edge - found.reach / 12, found.edge + found.reach / 12))
+    })
+  })
+}
+
+test "easing stops at the nearest middle half, even across a gap" {
+  expect easing_times(Schedule([span(6000, 12_000)], [], 60_000))
+    == [(4500, 7500), (10_500, 13_500)]
+  expect easing_times(Schedule([span(0, 8000)], [span(8000, 14_000)], 60_000))
+    == [(6500, 9500), (6500, 9500), (12_500, 15_500)]
+  expect easing_times(Schedule([span(0, 50_000)], [span(51_000, 90_000)], 55_000))
+    == [(48_000, 52_000), (50_000, 52_000)]
 }

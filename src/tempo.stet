@@ -2,17 +2,11 @@
 import random
 import extra/perlin
 import ./ranges { Level, Ms, top_level }
-import ./scenes { Schedule }
+import ./scenes { EasedScene, Schedule }
 
 pub type SceneLength = Ms where it > 0
 
-pub type Tempo {
-  drift: Curve,
-  rate_wobble: Curve,
-  pause_wobble: Curve,
-  schedule: Schedule,
-  easing_ms: F64,
-}
+pub type Tempo { drift: Curve, rate_wobble: Curve, pause_wobble: Curve, marked: List<EasedScene> }
 
 // Rate and pauses both follow the film's busyness. This share of each comes from a quicker curve
 // of its own, so that one can't be worked out from the other.
@@ -28,8 +22,7 @@ pub fn Tempo.new(edit rng: random.Rng, scene_length: SceneLength, schedule: Sche
     drift: Curve(edit rng, period),
     rate_wobble: Curve(edit rng, period / 3.0),
     pause_wobble: Curve(edit rng, period / 3.0),
-    schedule,
-    easing_ms: F64(scene_length) / 6.0,
+    marked: schedule.eased(scene_length),
   }
 }
 
@@ -47,14 +40,14 @@ pub fn Tempo.pause_level(self, time: Ms) -> Level {
 fn Tempo.busyness(self, time: Ms) -> F64 {
   drift = @drift.at(time)
   var busyness = drift
-  for scene in @schedule.scenes {
+  for scene in @marked {
     extreme = match scene.mood {
       :busy => 1.0
       :quiet => 0.0
     }
 
     target = mix(extreme, drift, marked_drift_share)
-    busyness += (target - drift) * scene.presence(time, @easing_ms)
+    busyness += (target - drift) * scene.presence(time)
   }
 
   busyness

@@ -202,7 +202,7 @@ fn Tempo.at_full_pace(self, mood: scenes.Mood) -> Tempo {
     :quiet => Schedule([], [always], ranges.max_ms)
   }
 
-  Tempo { ..self, schedule }
+  Tempo { ..self, marked: schedule.eased(minute) }
 }
 
 type Scale = Int where 1 <= it <= 300_000
