@@ -44,6 +44,7 @@ pub fn Options.film(self) -> Film {
     result.seed == @seed
       and result.scene_length == @scene_length.ms()
       and result.schedule.plays(@busy, @quiet)
+      and result.schedule.film_length == @length.ms()
       and result.limits.max_chars == @max_chars
       and result.limits.film_length == @length.ms()
       and result.limits.pacing

@@ -7,7 +7,10 @@ pub data Scene { mood: Mood, span: TimeRange }
 // Scenes in the order that they're played. They don't overlap, so each moment has one mood at most.
 pub type Schedule { pub readonly scenes: List<Scene>, pub readonly film_length: Ms }
   claim every scene in @scenes { scene.span.low < scene.span.high }
-  claim every at in 1..@scenes.size { @scenes[at - 1].span.high <= @scenes[at].span.low }
+  claim every scene in @scenes { scene.span.low < @film_length }
+  claim every later in 0..@scenes.size {
+    every earlier in 0..later { @scenes[earlier].span.high <= @scenes[later].span.low }
+  }
 
 // Whether the schedule has just these scenes, each with the mood that it was marked with.
 pub spec fn Schedule.plays(self, busy: [TimeRange], quiet: [TimeRange]) -> Bool {
@@ -25,7 +28,9 @@ pub table Error | message: Str {
 }
 
 pub fn Schedule.new(busy: [TimeRange], quiet: [TimeRange], film_length: Ms) -> Schedule {
-  claim if succeeds { result.plays(busy, quiet) }
+  claim if succeeds {
+    result.plays(busy, quiet) and result.film_length == film_length
+  }
 
   var scenes =
     busy.map(span => Scene { mood: :busy, span }) + quiet.map(span => Scene { mood: :quiet, span })
@@ -47,7 +52,28 @@ data Easing { edge: Ms, reach: Int }
 // A scene, with the easing at each of its edges. There's none at an end of the film.
 pub type EasedScene { pub readonly mood: Mood, ease_in: Easing?, ease_out: Easing? }
 
+// Whether the time is in the middle half of the part of the scene that's within the film, or
+// between there and an end of the film that the scene touches.
+spec fn needs_full_pace(span: TimeRange, film_length: Int, time: Int) -> Bool {
+  end = min(span.high, film_length)
+  (span.low == 0 or 4 * time >= 3 * span.low + end)
+    and (end == film_length or 4 * time <= span.low + 3 * end)
+}
+
 pub fn Schedule.eased(self, scene_length: Ms) -> List<EasedScene> {
+  claim result.size == @scenes.size and every at, scene in @scenes { result[at].mood == scene.mood }
+
+  // Wherever a scene needs its full pace, it has taken over fully and no other has any effect.
+  claim every at, scene in @scenes {
+    every time: Ms {
+      if needs_full_pace(scene.span, @film_length, time) {
+        every other, eased in result {
+          eased.presence(time) == if other == at { 1.0 } else { 0.0 }
+        }
+      }
+    }
+  }
+
   List.filled_by(@scenes.size, at => {
     span = @scenes[at].span
     EasedScene {
@@ -62,6 +88,17 @@ pub fn Schedule.eased(self, scene_length: Ms) -> List<EasedScene> {
 // stay out of every scene's middle half. Only the scene's own and its neighbors' can be the
 // nearest.
 fn Schedule.easing(self, at: Size, edge: Ms, scene_length: Ms) -> Easing? {
+  proved require at < @scenes.size
+    and (edge == @scenes[at].span.low or edge == @scenes[at].span.high)
+  claim (result is none) == (edge == 0 or edge >= @film_length)
+  claim if result is some(found) {
+    found.edge == edge
+      and 0 <= found.reach <= scene_length
+      and every scene in @scenes { found.reach <= room(scene.span, @film_length, edge) }
+      and (found.reach == scene_length
+        or any scene in @scenes { found.reach == room(scene.span, @film_length, edge) })
+  }
+
   if edge == 0 or edge >= @film_length { return none }
 
   var reach: Int = scene_length
@@ -73,6 +110,16 @@ fn Schedule.easing(self, at: Size, edge: Ms, scene_length: Ms) -> Easing? {
   }
 
   Easing { edge, reach }
+}
+
+// The time from an edge to the middle half of a scene, in twelfths of a millisecond.
+spec fn room(span: TimeRange, film_length: Int, edge: Int) -> Int {
+  end = min(span.high, film_length)
+  if edge <= span.low {
+    9 * span.low + 3 * end - 12 * edge
+  } else {
+    12 * edge - 3 * span.low - 9 * end
+  }
 }
 
 // How far the scene has taken over at this time, from 0 to 1. An easing never gets ahead of one at
