@@ -347,6 +347,40 @@ test "a word list that can't be used is refused" with scenarios {
   })
 }
 
+test "a word list that's separated by commas is refused" with scenarios {
+  reason = "ends in a comma or a like mark (words are separated by spaces or line breaks)"
+  with_tool(() => {
+    scenarios.write_file("list", "apple, pear, plum\n")
+    expect run_command("--words list -o film.srt --chart pace.svg")
+      == refusal("\"apple,\", on line 1 of the word list, {reason}")
+    expect read_file("film.srt") is none and read_file("pace.svg") is none
+
+    scenarios.write_file("list", "1,000 10:30\n\"no;\"\n")
+    expect run_command("--words list")
+      == refusal("\"\"no;\"\", on line 2 of the word list, {reason}")
+  })
+}
+
+test "a comma or a colon inside a word is written as given" with scenarios {
+  expected = """
+    1
+    00:00:01,000 --> 00:00:03,000
+    10:30 10:30 10:30 10:30 10:30.
+
+    2
+    00:00:04,000 --> 00:00:06,000
+    1,000 1,000 1,000 1,000 1,000?
+
+
+    """
+
+  with_tool(() => {
+    scenarios.write_file("list", "1,000 10:30\n")
+    expect run_command("--words list --length 6s --rate 2.5 --pause 100ms --sentence-pause 1s")
+      == CommandResult { stdout: expected }
+  })
+}
+
 test "the chart is saved, and leaves the track as it was" with scenarios {
   with_tool(() => {
     expect run_command("--length 7s --chart pace.svg") == run_command("--length 7s")
