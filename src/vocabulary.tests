@@ -22,10 +22,10 @@ test "every kind of line break ends a word" {
   expect Vocabulary.parse("{line_break}a{line_break}b{line_break}", 42).words == ["a", "b"]
 }
 
-// Every character that shows nothing by itself, as Unicode lists them.
-fn blanks() -> List<Char> {
+// Every character that has one of these properties, as Unicode lists them.
+fn chars_with(properties: [Str]) -> List<Char> {
   var found = List<Char>()
-  for name in ["White_Space", "Control", "Default_Ignorable_Code_Point"] {
+  for name in properties {
     ranges = unicode.property_ranges(name) else panic("Unicode has it")
     for range in ranges.chunks(2) {
       for code in range[0]..=range[1] { found.push(Char.of(u32(code)) else panic("a character")) }
@@ -35,9 +35,37 @@ fn blanks() -> List<Char> {
   found
 }
 
+fn is_accepted(word: Str) -> Bool {
+  vocabulary = Vocabulary.parse(word, 42) catch _ { return false }
+  vocabulary.words == [word]
+}
+
+test "no word ends in any script's terminal punctuation, though it may have some inside" {
+  stem = each("", "no", "10", "да", "猫", "हाँ", "\"no\"", "1,0")
+  closer = each("", "\"", ")»", "\u{200b}", "\u{301}")
+  for mark in chars_with(["Terminal_Punctuation"]) {
+    expect not is_accepted("{stem}{mark}{closer}")
+    expect ["a", "7", "я", "٣"].all(last => is_accepted("{stem}{mark}{last}{closer}"))
+  }
+}
+
+test "a word may end in any other punctuation or symbol" {
+  terminal = Set.of(chars_with(["Terminal_Punctuation", "Sentence_Terminal"]) + ['…'])
+  for mark in chars_with(["Punctuation", "Symbol"]) {
+    expect terminal.has(mark) or is_accepted("no{mark}")
+  }
+}
+
+test "a word with a comma and another fault is refused for the other" {
+  expect Vocabulary.parse(each("etc.,", "so,?", "well…;"), 42) fails :bad_word(1, _, :ends_sentence)
+  expect Vocabulary.parse("a-->b,", 42) fails :bad_word(1, _, :timing_arrow)
+  expect Vocabulary.parse("a\u{7f},", 42) fails :bad_word(1, _, :control_character)
+  expect Vocabulary.parse("pear,", 5) fails :bad_word(1, _, :too_long)
+}
+
 test "blank characters never make a word, alone or together" {
   neighbor = each("", "\u{200b}", "\u{fe0f}")
-  for blank in blanks() {
+  for blank in chars_with(["White_Space", "Control", "Default_Ignorable_Code_Point"]) {
     vocabulary = Vocabulary.parse("a {blank}{neighbor} b", 42) catch _ { continue }
     expect vocabulary.words == ["a", "b"]
   }
