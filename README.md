@@ -13,7 +13,7 @@ Build it with `stet build`, which writes tmp/main. Then:
 |-|-|-|
 | `--seed N` | 1 | The same seed and options give the same files. |
 | `--length TIME` | 10m | The film's length, below 100h, which is all that SubRip's timestamps hold. |
-| `--words FILE` | everyday English | UTF-8 words, separated by spaces or line breaks. Repeat a word to have it drawn more often. |
+| `--words FILE` | everyday English | UTF-8 words, separated by spaces or line breaks. None may end in a full stop, a comma or a like mark. Repeat a word to have it drawn more often. |
 | `--rate LOW..HIGH` | 1.8..3.8 | Words per second while a cue is shown, from 0.001 to 1000. |
 | `--pause LOW..HIGH` | 80ms..400ms | The gap between two cues of one sentence. |
 | `--sentence-pause LOW..HIGH` | 600ms..2.4s | The gap after a sentence. Its LOW must be above the HIGH of `--pause`. |
@@ -45,6 +45,7 @@ Before and after that:
 
 ## What's only tested
 - Reading the options and the word list, accepting the valid ones, and saving or printing the text. The tests run the whole command, read the file back, and check the rules on it.
+- That a word that ends in a comma or a like mark is refused. The tests try all of Unicode's terminal punctuation.
 - That an output never overwrites the word list or the other output, and the exit codes.
 - That the pace drifts smoothly, at the speed that `--scene-length` sets, and follows the busy and quiet scenes, easing over a sixth of that length, or less near a short scene. The tests try scene lengths from 120 ms to 20 hours, and random arrangements of scenes.
 - That sentences vary, use the listed words, and are laid out in even lines.

@@ -98,7 +98,7 @@ test "the file keeps every rule, whatever the options" (request: Request) with s
 test "words that look like parts of SubRip, or have a mark inside, leave the file readable"
     with scenarios {
   with_tool(() => {
-    scenarios.write_file("odd", "2 -- > 00:00:01,000\r3.14\u{2028}u.s\u{85}so,")
+    scenarios.write_file("odd", "2 -- > 00:00:01,000\r3.14\u{2028}u.s\u{85}so,so")
     cues = read_cues(run_command("--words odd --max-chars 13 --length 2m").stdout)
     for at, cue in cues {
       expect 1 <= cue.lines.size <= 2

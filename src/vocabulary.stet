@@ -20,6 +20,7 @@ pub table Fault     | message: Str {
   timing_arrow      | "has -->, which would be read as a cue's timing"
   ends_sentence     | "would look like the end of a sentence"
   too_long          | "is too long for a line, with a punctuation mark after it"
+  ends_phrase       | "ends in a comma or a like mark (words are separated by spaces or line breaks)"
 }
 
 pub type Error = no_words | bad_word(line_number: Int, word: Text, fault: Fault)
@@ -54,22 +55,28 @@ fn fault_in(word: Str, max_chars: Int) -> Fault? {
   if word.chars.all(c => unicode.is_default_ignorable(c)) { return :invisible }
   if word.contains("-->") { return :timing_arrow }
   if word.bytes.last() is some('.' | '?' | '!') { return :ends_sentence }
-  if looks_like_sentence_end(word) { return :ends_sentence }
+  if ends_in(word, c => c == '…' or is_among(c, sentence_marks)) { return :ends_sentence }
   if word.char_count() >= max_chars { return :too_long }
+  if ends_in(word, c => is_among(c, terminal_marks)) { return :ends_phrase }
   none
 }
 
-// Quotes and brackets after the mark don't hide it, so this looks at all that follows the letters.
-fn looks_like_sentence_end(word: Str) -> Bool {
+// Quotes and brackets after a mark don't hide it, so this looks at all that follows the letters.
+fn ends_in(word: Str, is_mark: fn(Char) -> Bool) -> Bool {
   (_, tail) =
     unicode.split_suffix_where(word, c => not unicode.is_letter(c) and not unicode.is_digit(c))
-  tail.chars.any(c => is_sentence_mark(c))
+  tail.chars.any(is_mark)
 }
 
-// Pairs of a first and a last code point, for the full stops and like marks of every script.
+// The full stops and like marks of every script.
 const sentence_marks: List<Int> =
   unicode.property_ranges("Sentence_Terminal") else panic("Unicode has it")
 
-fn is_sentence_mark(c: Char) -> Bool {
-  c == '…' or sentence_marks.chunks(2).any(range => range[0] <= Int(c) <= range[1])
+// These include the commas, semicolons and colons too.
+const terminal_marks: List<Int> =
+  unicode.property_ranges("Terminal_Punctuation") else panic("Unicode has it")
+
+// `ranges` holds pairs of a first and a last code point.
+fn is_among(c: Char, ranges: [Int]) -> Bool {
+  ranges.chunks(2).any(range => range[0] <= Int(c) <= range[1])
 }
