@@ -390,6 +390,16 @@ test "the chart is saved, and leaves the track as it was" with scenarios {
   })
 }
 
+test "a 20-second film's rate that counts pauses is a dot that can be seen" with scenarios {
+  with_tool(() => {
+    expect run_command("--length 20s --chart pace.svg").exit_code == 0
+    svg = read_file("pace.svg") else panic("no chart was saved")
+    (_, some(rest)) =
+      svg.cut_text(`h0" fill="none" stroke="#8fb3d9" stroke-width="`) else panic("no line")
+    expect rest.cut('"').0.to_int() is some(pixels) and pixels >= 8
+  })
+}
+
 test "the chart can't overwrite the track, even a new one" with scenarios {
   with_tool(() => {
     expect run_command("-o film --chart ./film") == refusal("--chart and --out are the same file")
