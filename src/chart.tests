@@ -26,34 +26,66 @@ fn even_cues(film_length: ranges.Ms, every_ms: Int) -> List<Cue> {
   })
 }
 
-// The points of each line in the chart, as "x,y". The rate that counts pauses comes first.
-fn drawn_lines(film_length: ranges.Ms, cues: [Cue]) -> List<List<Text>> {
+// The points are written "x,y". A round stroke on a single point is a dot as wide as the stroke.
+data DrawnLine { points: List<Text>, round_stroke_width: Int }
+
+// The lines in the order that they're painted. The rate that counts pauses comes first.
+fn drawn_lines(film_length: ranges.Ms, cues: [Cue]) -> List<DrawnLine> {
   film = Film { ..short_film(), limits: Limits { ..short_film().limits, film_length } }
   draw(film, cues).lines().filter_map(line => {
-    (path, some(_)) = line.cut_text(`h0" fill="none"`) else return none
-    path.cut_text(`d="M`).1?.words().map(point => Text(point))
+    (path, some(style)) = line.cut_text(`h0" fill="none"`) else return none
+    expect style.contains(`stroke-linecap="round"`)
+    DrawnLine {
+      points: (try path.cut_text(`d="M`).1).words().map(point => Text(point)),
+      round_stroke_width: try (try style.cut_text(`stroke-width="`).1).cut('"').0.to_int(),
+    }
   })
+}
+
+type FewCues = Int where 1 <= it <= 6
+type CueSpacing = Int where 2 <= it <= 60_000
+
+test "any line of one point is a dot 8 pixels across or more, and the others are thin" (
+  count: FewCues,
+  every_ms: CueSpacing,
+) {
+  lines = drawn_lines(count * every_ms, even_cues(count * every_ms, every_ms))
+  expect lines.size == min(count + 1, 4)
+  for line in lines {
+    expect if line.points.size == 1 {
+      line.round_stroke_width >= 8
+    } else {
+      line.round_stroke_width == 2
+    }
+  }
+}
+
+// With one cue that runs to the end of the film, there's no pause to tell the two rates apart.
+test "a dot still shows when another is painted in the same place" {
+  [under, over] = drawn_lines(3000, [cue(1000, 3000, "A b.")]) else panic("not two lines")
+  expect under.points == over.points
+  expect under.round_stroke_width >= over.round_stroke_width + 4
 }
 
 type CrowdedFilm = ranges.Ms where it >= 10_000
 
 test "a line has at most 1000 points, however many cues there are" (film_length: CrowdedFilm) {
-  sizes =
-    drawn_lines(film_length, even_cues(film_length, film_length / 2500)).map(line => line.size)
+  sizes = drawn_lines(film_length, even_cues(film_length, film_length / 2500))
+    .map(line => line.points.size)
   expect sizes.size == 4 and sizes[0] <= 150
   expect sizes[1..].all(size => 900 <= size <= 1000)
 }
 
 test "the rate that counts pauses is averaged over 15 seconds or more" {
-  expect drawn_lines(60_000, even_cues(60_000, 100))[0]
+  expect drawn_lines(60_000, even_cues(60_000, 100))[0].points
     == ["189,215", "439,215", "689,215", "939,215"]
-  expect drawn_lines(59_999, even_cues(59_999, 100))[0].size == 3
+  expect drawn_lines(59_999, even_cues(59_999, 100))[0].points.size == 3
 }
 
 // The last cue was once averaged by itself, and showed as 4 words per second.
 test "a cue at the very end makes no spike in the rate that counts pauses" {
   cues = even_cues(15_000, 1000) + [cue(15_750, 16_000, "End.")]
-  expect drawn_lines(16_000, cues)[0] == ["564,282.5"]
+  expect drawn_lines(16_000, cues)[0].points == ["564,282.5"]
 }
 
 test "each line passes through what the cues measure" {
