@@ -32,4 +32,5 @@
 - A byte-order mark anywhere in a word list counts as a space, so lists can be joined.
 - Words are written as given, apart from a sentence's capital. That includes markup: SubRip has no escapes, so a player may take `<i>` as italics.
 - The chart is measured from the cues, and averaged to at most 1000 points a line. The rate that counts pauses is averaged over 15 seconds or more, or over all of the dialogue if there's less.
+- A chart line with only one point is a dot, at least 8 pixels across. The dot that's painted first in a panel is larger, so the other can't hide it.
 - An output replaces an existing file, but is refused if it's the word list or the other output. That includes a printed track, if it's redirected to a file or a pipe. The track is written first, and stays if the chart then fails. Neither is written if the system won't look up the chart's name.

@@ -50,7 +50,7 @@ Before and after that:
 - That the pace drifts smoothly, at the speed that `--scene-length` sets, and follows the busy and quiet scenes, easing over a sixth of that length, or less near a short scene. The tests try scene lengths from 120 ms to 20 hours, and random arrangements of scenes.
 - That sentences vary, use the listed words, and are laid out in even lines.
 - That the same seed and options give the same files. The compiler also checks that generating the cues uses no clock, file or outside randomness.
-- The rest of the chart, including its limit of 1000 points a line.
+- The rest of the chart, including its limit of 1000 points a line, and the dot for a line of one point.
 
 ## What's checked at run time
 The proofs don't rule out a panic. These would stop the tool with one, before it writes the track:

@@ -149,9 +149,12 @@ fn draw_series(series: Series, place: Int, scale: Scale) -> Html {
   points = series.points.map(point => "{scale.x(point.time_ms)},{scale.y(point.value)}").join(" ")
   legend_x = plot_left + plot_width - 145.0 - 165.0 * F64(place)
 
-  // The segment of no length, h0, makes a single point show as a dot.
+  // The segment of no length, h0, makes a single point show as a dot as wide as the stroke. A
+  // panel's second line is painted over its first, so the first has the larger dot.
+  dot_width = if place == 0 { 12 } else { 8 }
+  stroke_width = if series.points.size == 1 { dot_width } else { 2 }
   """
-    <path d="M{points}h0" fill="none" stroke="{series.color}" stroke-width="2" stroke-linejoin="round" stroke-linecap="round"/>
+    <path d="M{points}h0" fill="none" stroke="{series.color}" stroke-width="{stroke_width}" stroke-linejoin="round" stroke-linecap="round"/>
     <path d="M{legend_x} {scale.top - 16.0}h20" stroke="{series.color}" stroke-width="3"/>
     <text x="{legend_x + 26.0}" y="{scale.top - 12.0}">{series.name}</text>
 
