@@ -347,6 +347,14 @@ test "a word list that can't be used is refused" with scenarios {
   })
 }
 
+test "a bare carriage return ends a line of the word list" with scenarios {
+  with_tool(() => {
+    scenarios.write_file("list", "one\rtwo\r\nthree\n\rMr.\r")
+    expect run_command("--words list")
+      == refusal("\"Mr.\", on line 5 of the word list, would look like the end of a sentence")
+  })
+}
+
 test "a word list that's separated by commas is refused" with scenarios {
   reason = "ends in a comma or a like mark (words are separated by spaces or line breaks)"
   with_tool(() => {
