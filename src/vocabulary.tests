@@ -22,6 +22,27 @@ test "every kind of line break ends a word" {
   expect Vocabulary.parse("{line_break}a{line_break}b{line_break}", 42).words == ["a", "b"]
 }
 
+table Piece       | text: Str {
+  line_feed       | "\n"
+  carriage_return | "\r"
+  word            | "a"
+  space           | " "
+  byte_order_mark | "\u{feff}"
+  form_feed       | "\u{c}"
+  line_separator  | "\u{2028}"
+}
+
+test "a bad word's line is counted by LF, CR and CR LF, in any mix" (pieces: List<Piece>) {
+  var line = 1
+  for at, piece in pieces {
+    follows_return = at > 0 and pieces[at - 1] is :carriage_return
+    if piece is :carriage_return or (piece is :line_feed and not follows_return) { line += 1 }
+  }
+
+  before = pieces.map(piece => piece.text).join("")
+  expect Vocabulary.parse("{before} Mr.\r", 1000) fails Error.bad_word(line, "Mr.", :ends_sentence)
+}
+
 // Every character that has one of these properties, as Unicode lists them.
 fn chars_with(properties: [Str]) -> List<Char> {
   var found = List<Char>()
