@@ -25,11 +25,13 @@ pub table Fault     | message: Str {
 
 pub type Error = no_words | bad_word(line_number: Int, word: Text, fault: Fault)
 
+const line_ends = ascii_set("\r\n")
+
 // Reads words that are separated by spaces or line breaks. A byte-order mark counts as a space,
 // since lists that were joined have one at the start of each.
 pub fn Vocabulary.parse(text: Str, max_chars: Int) -> Vocabulary {
   var words = List<Text>()
-  for index, line in text.replace("\u{feff}", " ").lines() {
+  for index, line in text.replace("\u{feff}", " ").replace("\r\n", "\n").split_in(line_ends) {
     for word in unicode.words(line) {
       if fault_in(word, max_chars) is some(fault) { fail Error.bad_word(index + 1, word, fault) }
       words.push(word)
