@@ -57,17 +57,16 @@ fn fault_in(word: Str, max_chars: Int) -> Fault? {
   if word.chars.all(c => unicode.is_default_ignorable(c)) { return :invisible }
   if word.contains("-->") { return :timing_arrow }
   if word.bytes.last() is some('.' | '?' | '!') { return :ends_sentence }
-  if ends_in(word, c => c == '…' or is_among(c, sentence_marks)) { return :ends_sentence }
+  tail = after_letters(word)
+  if tail.chars.any(c => c == '…' or is_among(c, sentence_marks)) { return :ends_sentence }
   if word.char_count() >= max_chars { return :too_long }
-  if ends_in(word, c => is_among(c, terminal_marks)) { return :ends_phrase }
+  if tail.chars.any(c => is_among(c, terminal_marks)) { return :ends_phrase }
   none
 }
 
-// Quotes and brackets after a mark don't hide it, so this looks at all that follows the letters.
-fn ends_in(word: Str, is_mark: fn(Char) -> Bool) -> Bool {
-  (_, tail) =
-    unicode.split_suffix_where(word, c => not unicode.is_letter(c) and not unicode.is_digit(c))
-  tail.chars.any(is_mark)
+// All that follows the last letter or digit, so that quotes and brackets can't hide a mark.
+fn after_letters(word: Str) -> Str {
+  unicode.split_suffix_where(word, c => not unicode.is_letter(c) and not unicode.is_digit(c)).1
 }
 
 // The full stops and like marks of every script.
@@ -78,7 +77,8 @@ const sentence_marks: List<Int> =
 const terminal_marks: List<Int> =
   unicode.property_ranges("Terminal_Punctuation") else panic("Unicode has it")
 
-// `ranges` holds pairs of a first and a last code point.
+// `ranges` holds pairs of a first and a last code point, in order.
 fn is_among(c: Char, ranges: [Int]) -> Bool {
-  ranges.chunks(2).any(range => range[0] <= Int(c) <= range[1])
+  at = ranges.partition_point(code => code < Int(c))
+  at % 2 == 1 or ranges.get(at) == Int(c)
 }
