@@ -128,6 +128,11 @@ pub fn EasedScene.presence(self, time: Ms) -> F64 {
   (@ease_in?.progress(time) else 1.0) - (@ease_out?.progress(time) else 0.0)
 }
 
+// Easings start in the order of their edges, so if this is true, it's true of every later scene.
+pub fn EasedScene.is_yet_to_come(self, time: Ms) -> Bool {
+  @ease_in is some(easing) and 12 * (time - easing.edge) <= -easing.reach
+}
+
 // Rises smoothly from 0 to 1.
 fn Easing.progress(self, time: Ms) -> F64 {
   offset = time - @edge

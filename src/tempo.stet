@@ -41,6 +41,8 @@ fn Tempo.busyness(self, time: Ms) -> F64 {
   drift = @drift.at(time)
   var busyness = drift
   for scene in @marked {
+    if scene.is_yet_to_come(time) { break }
+
     extreme = match scene.mood {
       :busy => 1.0
       :quiet => 0.0
