@@ -38,8 +38,8 @@ For the cues that are generated, with any seed, and any word list and options th
 - Generating the cues never loops forever.
 
 Before and after that:
-- The generator's settings have the seed, length, ranges, character limit, scene length and marked scenes that the options gave. Marked scenes keep their moods, and never overlap. What the generator does with the seed is only tested.
-- No easing reaches into any marked scene's middle half, or between there and an end of the film that the scene touches. There, that scene has its full weight in the pace, and every other has none. That this puts the rate and the pauses in the right thirds of their ranges is only tested.
+- The generator's settings have the seed, length, ranges, character limit, scene length and marked scenes that the options gave. Marked scenes keep their moods, and never overlap. What the generator does with the seed and the scenes is only tested, apart from the next point.
+- No easing reaches into any marked scene's middle half, or between there and an end of the film that the scene touches. There, that scene has its full weight, and every other has none. Turning those weights into a rate and pauses in the right thirds of their ranges is only tested.
 - The SubRip text has exactly these lines for each cue: its number, its times, its own lines and an empty one. Each timestamp reads back as the same millisecond.
 - Each point of the chart's rate that counts pauses covers a stretch of at least the time that the chart asks for, unless it's the only point. That the chart asks for 15 seconds or more is only tested.
 
