@@ -5,23 +5,30 @@
 2. Every cue ends after it starts, on whole milliseconds, and lies within the film.
 3. The gap after a cue that ends a sentence is at least the sentence pause, and longer than any gap in the middle of a sentence.
 4. No line is longer than the character limit, and no cue has more than two lines.
-5. The pace stays within the ranges that I asked for and drifts without jumps: quicker in busy scenes, slower in quiet ones. A quick change around a very short marked scene isn't a jump.
+5. The pace stays within the ranges that I asked for and drifts without jumps: quicker in busy scenes, slower in quiet ones. A quick change around a very short marked scene isn't a jump. A cue that's held for a reading limit may be slower, and that's the only exception to this rule and to rule 8.
 6. The same seed and options give me the same files.
-7. The dialogue goes on until the film has no time for a pause and a word, and its last sentence is finished.
+7. The dialogue goes on until the film has no time for a pause and the next sentence's first word, with any hold that it needs. Its last sentence is finished.
 8. In the middle half of every marked scene, the rate is in the top third of its range if it's busy and the bottom third if it's quiet, and the pauses are in the opposite third, give or take rounding.
+9. The cues that break a given reading limit are exactly those in the key, and without `--fault-every` there are none.
+10. No cue is shorter than its spoken length, or held a millisecond longer than the limits need, and every gap stays within its range.
+11. Without `--max-cps`, `--min-duration`, `--fault-every` and `--key`, a seed's track and chart are byte for byte what they were before those options existed.
 
 ## Other rules
 - The seed picks which scenes are busy or quiet, except where `--busy` or `--quiet` marks one.
-- The format is SubRip (.srt). It has no time for each word, so "words don't overlap" means that cues don't overlap, and each lasts as long as its words take to say.
-- A character is a Unicode code point, so spaces, punctuation and combining accents all count.
+- The format is SubRip (.srt). It has no time for each word, so "words don't overlap" means that cues don't overlap, and each lasts at least as long as its words take to say.
+- A character is a Unicode code point, so spaces, punctuation and combining accents all count. The break between a cue's lines doesn't count toward its characters per second.
 - Memory has no cap.
-- The film opens with a sentence pause. A film with no time for that and one word is refused.
+- The film opens with a sentence pause. A film with no time for that and its first word, with any hold, is refused.
 - A sentence ends in `.`, `?` or `!`, and always ends its cue. The comma after a phrase also ends a cue.
 - A phrase that needs several lines has them evened out, and goes on in another cue after two.
-- The last sentence is cut short to fit the film, and keeps its end mark.
-- Every word takes the same time at a given rate, and a cue has no shortest length but that. A one-word cue can be very brief.
+- A sentence that doesn't fit the film, with its holds, loses words from its end until it does, and keeps its end mark. Another may still fit after it. The track ends at the first that doesn't fit even as one word.
+- Every word takes the same time at a given rate, which gives a cue its spoken length. Without a reading limit, a one-word cue can be very brief.
 - A cue's rate is the pace at its start, and a pause is the pace at the end of the cue before it.
-- Times in options are whole milliseconds, and rates have at most three decimal places. Finer ones are refused, not rounded, though any part of a microsecond is ignored.
+- A cue that's exactly at a reading limit meets it. One whose spoken length would break a limit is held, for the fewest whole milliseconds that meet both. Its pause starts when the hold ends. Holds don't move marked scenes, or change the seed's sentences or their layout.
+- `--fault-every N` counts the cues whose spoken length would break a limit, and leaves the Nth, the 2Nth and so on at their spoken length. Only cues in the finished track count, so `--fault-every 1` gives the same track as no limits.
+- The key has its header even if there are no faults. Its `cps` is rounded up to three decimal places, and is given even if `--min-duration` is the only limit.
+- `--fault-every` and `--key` are refused without a limit, and nothing is written.
+- Times in options are whole milliseconds, and rates and `--max-cps` have at most three decimal places. Finer ones are refused, not rounded, though any part of a microsecond is ignored.
 - A range with three dots is refused, since `0s...5s` could end at 5s or at .5s.
 - A marked scene has its full pace, which is that of a long scene of its mood, throughout its middle half, whatever lies beside it. Only the part that's within the film counts toward its length.
 - The pace eases in and out centered on each edge of a marked scene. That takes a sixth of `--scene-length`, or just enough less to reach into no scene's middle half.
@@ -32,6 +39,7 @@
 - A line of the word list ends at a line feed, a carriage return, or a carriage return and a line feed together.
 - A byte-order mark anywhere in a word list counts as a space, so lists can be joined.
 - Words are written as given, apart from a sentence's capital. That includes markup: SubRip has no escapes, so a player may take `<i>` as italics.
-- The chart is measured from the cues, and averaged to at most 1000 points a line. The rate that counts pauses is averaged over 15 seconds or more, or over all of the dialogue if there's less.
+- The chart is measured from the cues, holds included, and averaged to at most 1000 points a line. The rate that counts pauses is averaged over 15 seconds or more, or over all of the dialogue if there's less.
+- With `--max-cps`, the chart has a third panel, of characters per second, with the limit as a dashed line. Its points aren't averages: each is the fastest cue in its stretch, at that cue's own time.
 - A chart line with only one point is a dot, at least 8 pixels across. The dot that's painted first in a panel is larger, so the other can't hide it.
-- An output replaces an existing file, but is refused if it's the word list or the other output. That includes a printed track, if it's redirected to a file or a pipe. The track is written first, and stays if the chart then fails. Neither is written if the system won't look up the chart's name.
+- An output replaces an existing file, but is refused if it's the word list or another output. That includes a printed track, if it's redirected to a file or a pipe. The track is written first, then the chart, then the key, and each stays if a later one fails or is refused. None is written if the system won't look up the chart's name or the key's.
