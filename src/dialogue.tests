@@ -1,4 +1,5 @@
 import ./ranges { Ms, Pacing, RateRange, TimeRange }
+import ./reading { ReadingLimits }
 import ./track { Cue }
 
 const minute = 60_000
@@ -125,4 +126,83 @@ test "two word lists that were joined, each with a byte-order mark, give their o
 
 test "a zero-width space isn't spoken as a word" {
   expect generate(film_of(1, minute), "one \u{200b} two") fails :bad_word(1, "\u{200b}", :invisible)
+}
+
+// A slow model of the timing, which shares only the sentences, their layout and the pace with the
+// code. It times the whole track afresh for each sentence that it tries.
+fn model_cues(film: Film) -> List<Cue> {
+  words = Vocabulary.parse(vocabulary.built_in, film.limits.max_chars)
+  var rng = random.new(film.seed), kept = List<Caption>(), cues = List<Cue>()
+  pace = Tempo(edit rng, film.scene_length, film.schedule)
+  var shown = Sentence.draw(edit rng, words)
+  loop {
+    captions = kept + captions_of(shown, film.limits.max_chars)
+    if model_timing(captions, film.limits, pace) is some(timed) {
+      (kept, cues) = (captions, timed)
+      shown = Sentence.draw(edit rng, words)
+    } else {
+      shown = shown.shortened() else return cues
+    }
+  }
+}
+
+// Returns none if the captions don't fit the film.
+fn model_timing(captions: [Caption], limits: Limits, pace: Tempo) -> List<Cue>? {
+  var cues = List<Cue>(), pause = limits.pacing.sentence_pause, end: Ms = 0
+  for caption in captions {
+    start = try Ms.of(end + pause.at(pace.pause_level(end)))
+    text = caption.lines.join(" ")
+    rate = limits.pacing.rate.at(pace.rate_level(start))
+    var length = try (F64(1_000_000 * text.words().count()) / F64(rate.units)).round().to_int()
+    characters = caption.lines.join("").char_list().size
+    while model_breaks(limits.reading, characters, length) { length += 1 }
+
+    if start + length > limits.film_length { return none }
+    end = start + length
+    cues.push(Cue { start, end, caption })
+    ends_sentence = text.bytes.last() is some('.' | '?' | '!')
+    pause = if ends_sentence { limits.pacing.sentence_pause } else { limits.pacing.pause }
+  }
+
+  cues
+}
+
+fn model_breaks(limits: ReadingLimits, characters: Int, length: Int) -> Bool {
+  (limits.max_cps is some(cps) and characters * 1_000_000 > cps.units * length)
+    or (limits.min_duration is some(shortest) and length < shortest)
+}
+
+// These lie around the cues' own speeds and lengths, so that some cues are held and some aren't.
+type LikelyCps = Int where 4000 <= it <= 30_000
+type LikelyDuration = Ms where 1 <= it <= 4000
+type Width = Int where 11 <= it <= 50
+
+test "holds agree with a slow model" (
+  seed: u64,
+  length: u16,
+  max_chars: Width,
+  cps: LikelyCps?,
+  min_duration: LikelyDuration?,
+) {
+  plain = film_of(seed, Int(length), max_chars)
+  reading = ReadingLimits {
+    max_cps: cps.map(units => ranges.Thousandths.units(units)),
+    min_duration,
+  }
+
+  film = Film {
+    ..plain,
+    scene_length: 10_000,
+    schedule: Schedule([TimeRange { low: 8000, high: 20_000 }], [], minute),
+    limits: Limits { ..plain.limits, reading },
+  }
+
+  expect cues_of(film) == model_cues(film)
+}
+
+test "no cue breaks any reading limits, however strict" (seed: u64, reading: ReadingLimits) {
+  plain = film_of(seed, 10 * minute)
+  for cue in cues_of(Film { ..plain, limits: Limits { ..plain.limits, reading } }) {
+    expect not model_breaks(reading, cue.caption.lines.join("").char_count(), cue.end - cue.start)
+  }
 }

@@ -49,6 +49,9 @@ pub fn Caption.word_count(self) -> Int {
   @lines.sum(line => line.count(" ") + 1)
 }
 
+// The break between two lines isn't a character.
+pub fn Caption.char_count(self) -> Int { @lines.sum(line => line.char_count()) }
+
 // Returns none if a word is too long for a line.
 pub fn captions(words: [Text], max_chars: Int) -> List<Caption>? {
   proved require is_phrase(words)

@@ -480,3 +480,84 @@ test "a reader that goes away ends the tool with 141" with scenarios {
     expect process.wait_for_exit(1m) == 141
   })
 }
+
+test "a cue that's too quick for --max-cps is held, and the last sentence is cut to fit"
+    with scenarios {
+  expected = """
+    1
+    00:00:00,713 --> 00:00:02,831
+    Everything find careful yes careful.
+
+    2
+    00:00:03,565 --> 00:00:06,918
+    Us forget we it need believe
+    close had we're because must?
+
+    3
+    00:00:07,696 --> 00:00:09,744
+    I truth can't I'm how while to.
+
+
+    """
+
+  expect_track("--length 10s --max-cps 17", expected)
+}
+
+test "the track ends at the first sentence whose first word has no time for its hold"
+    with scenarios {
+  expected = """
+    1
+    00:00:00,200 --> 00:00:08,200
+    Must to the who again here road.
+
+    2
+    00:00:08,400 --> 00:00:09,650
+    Door.
+
+    3
+    00:00:09,850 --> 00:00:11,600
+    Why he.
+
+
+    """
+
+  expect_track(
+    "--seed 59 --length 12s --rate 2.5 --pause 100ms --sentence-pause 200ms --max-cps 4",
+    expected,
+  )
+}
+
+test "a film with no time to hold its first word is too short" with scenarios {
+  with_tool(() => {
+    expect run_command("--length 3s --sentence-pause 1s --min-duration 2001ms")
+      == refusal("the film is too short for a pause and a word")
+    expect run_command("--length 3s --sentence-pause 1s --min-duration 2s").stdout
+      == "1\n00:00:01,000 --> 00:00:03,000\nEverything find careful yes careful.\n\n"
+  })
+}
+
+test "a bad reading limit is refused by name, and nothing is written" with scenarios {
+  (option, values) = each(
+    ("--max-cps", ["0", "-1", "0.0009", "17.0001", "1000.001", "nan", "17..20"]),
+    ("--min-duration", ["0s", "-1s", "1.5ms", "100h", "833", "soon", "1s..2s"]),
+  )
+
+  with_tool(() => {
+    for value in values {
+      run = run_command("{option} {value} -o film.srt --chart pace.svg")
+      expect run.exit_code == 2 and run.stdout == "" and run.stderr.starts_with("pace: {option}")
+      expect read_file("film.srt") is none and read_file("pace.svg") is none
+    }
+  })
+}
+
+test "the reading limits can be at the ends of their ranges" with scenarios {
+  with_tool(() => {
+    expect run_command("--max-cps 1000 --min-duration 1ms") == run_command("")
+    expect run_command("--length 3h --max-cps 0.001").stdout == ""
+    expect run_command("--length 4h --max-cps 0.001").stdout
+      == "1\n00:00:00,713 --> 03:03:20,713\nEverything.\n\n2\n03:03:22,455 --> 03:53:22,455\nUs?\n\n"
+    expect run_command("--length 99h59m59.999s --min-duration 99h59m59.999s")
+      == refusal("the film is too short for a pause and a word")
+  })
+}

@@ -2,6 +2,7 @@
 import cli
 import ./dialogue { Film }
 import ./ranges { Ms, Pacing, RateRange, TimeRange }
+import ./reading { Cps, ReadingLimits }
 import ./scenes { Schedule }
 import ./track { Limits }
 
@@ -17,6 +18,8 @@ pub data Options {
   busy: List<TimeRange>,  // a scene that's meant to feel busy, such as 2m..3m30s
   quiet: List<TimeRange>,  // a scene that's meant to feel quiet
   max_chars: MaxChars = 42,  // the most characters on a line
+  max_cps: Cps?,  // hold each cue long enough to have at most this many characters a second
+  min_duration: Length?,  // hold each cue for at least this long, such as 833ms
   out: cli.File?,  // where to save the track (default: print it)
   chart: cli.File?,  // where to save an SVG chart of its pace
 }
@@ -47,15 +50,18 @@ pub fn Options.film(self) -> Film {
       and result.schedule.film_length == @length.ms()
       and result.limits.max_chars == @max_chars
       and result.limits.film_length == @length.ms()
+      and result.limits.reading.max_cps == @max_cps
+      and result.limits.reading.min_duration == @min_duration?.ms()
       and result.limits.pacing
         == Pacing { rate: @rate, pause: @pause, sentence_pause: @sentence_pause }
   }
 
   pacing = Pacing { rate: @rate, pause: @pause, sentence_pause: @sentence_pause }
+  reading = ReadingLimits { max_cps: @max_cps, min_duration: @min_duration?.ms() }
   Film {
     seed: @seed,
     scene_length: @scene_length.ms(),
     schedule: Schedule(@busy, @quiet, @length.ms()),
-    limits: Limits { film_length: @length.ms(), max_chars: @max_chars, pacing },
+    limits: Limits { film_length: @length.ms(), max_chars: @max_chars, pacing, reading },
   }
 }

@@ -1,12 +1,18 @@
 // A subtitle track, which times each cue that's added to it.
 import ./layout { Caption }
 import ./ranges { Ms, Pacing, Rate, TimeRange }
+import ./reading { ReadingLimits }
 import ./tempo { Tempo }
 
 pub data Cue { start: Ms, end: Ms, caption: Caption }
 
 // What the user asked of the track.
-pub data Limits { film_length: Ms, max_chars: Int, pacing: Pacing }
+pub data Limits {
+  film_length: Ms,
+  max_chars: Int,
+  pacing: Pacing,
+  reading: ReadingLimits = ReadingLimits {},
+}
 
 pub type Track { pub readonly limits: Limits, pub readonly cues: List<Cue> = [] }
   // No two cues overlap.
@@ -15,7 +21,7 @@ pub type Track { pub readonly limits: Limits, pub readonly cues: List<Cue> = [] 
   }
   claim every cue in @cues { cue.start < cue.end <= @limits.film_length }
   claim every cue in @cues { layout.fits(cue.caption, @limits.max_chars) }
-  claim every cue in @cues { keeps_rate(cue, @limits.pacing) }
+  claim every cue in @cues { keeps_rate(cue, @limits) }
   // The film opens with a sentence pause.
   claim if @cues.first() is some(first) {
     @limits.pacing.sentence_pause.low <= first.start <= @limits.pacing.sentence_pause.high
@@ -25,10 +31,13 @@ pub type Track { pub readonly limits: Limits, pub readonly cues: List<Cue> = [] 
   claim every at in 1..@cues.size { keeps_pause(@cues[at - 1], @cues[at], @limits.pacing) }
 
 // Whether the cue's words per second are in range, give or take half a millisecond of its length.
-spec fn keeps_rate(cue: Cue, pacing: Pacing) -> Bool {
-  half_ms = 2 * (cue.end - cue.start)
+// It may only be slower if a millisecond less would break a reading limit.
+spec fn keeps_rate(cue: Cue, limits: Limits) -> Bool {
+  length = cue.end - cue.start
   scaled_words = 2_000_000 * cue.caption.word_count()
-  (half_ms - 1) * pacing.rate.low.units <= scaled_words <= (half_ms + 1) * pacing.rate.high.units
+  scaled_words <= (2 * length + 1) * limits.pacing.rate.high.units
+    and ((2 * length - 1) * limits.pacing.rate.low.units <= scaled_words
+      or not limits.reading.allows(cue.caption.char_count(), length - 1))
 }
 
 spec fn keeps_pause(cue: Cue, next: Cue, pacing: Pacing) -> Bool {
@@ -45,11 +54,13 @@ pub spec fn Track.silent_from(self) -> Int {
   if @cues.last() is some(last) { last.end } else { 0 }
 }
 
-// Whether the time that's left is less than the longest pause and a word at the slowest rate.
+// Whether the time that's left is less than the longest pause and a word. The word is either
+// said at the slowest rate, or held for as long as a whole line would be.
 pub spec fn Track.is_full(self) -> Bool {
   pacing = @limits.pacing
   after_pause = @limits.film_length - @silent_from() - pacing.sentence_pause.high
   after_pause * pacing.rate.low.units < 1_000_000
+    or not @limits.reading.allows(@limits.max_chars, after_pause)
 }
 
 // Whether the track doesn't stop in the middle of a sentence.
@@ -116,11 +127,12 @@ fn Track.add(edit self, caption: Caption, tempo: Tempo) -> Bool {
 
   start = Ms.of(@next_start(tempo)) else return false
   rate = @limits.pacing.rate.at(tempo.rate_level(start))
-  end = start + speaking_ms(caption.word_count(), rate)
+  spoken_ms = speaking_ms(caption.word_count(), rate)
   prove if layout.is_one_word(caption) {
-    (end - start - 1) * @limits.pacing.rate.low.units < 1_000_000
+    (spoken_ms - 1) * @limits.pacing.rate.low.units < 1_000_000
   }
 
+  end = start + max(spoken_ms, @limits.reading.shortest_ms(caption))
   if end > @limits.film_length { return false }
   @cues.push(Cue { start, end, caption })
   true
