@@ -148,14 +148,19 @@ fn model_cues(film: Film) -> List<Cue> {
 
 // Returns none if the captions don't fit the film.
 fn model_timing(captions: [Caption], limits: Limits, pace: Tempo) -> List<Cue>? {
-  var cues = List<Cue>(), pause = limits.pacing.sentence_pause, end: Ms = 0
+  var cues = List<Cue>(), pause = limits.pacing.sentence_pause, end: Ms = 0, counted = 0
   for caption in captions {
     start = try Ms.of(end + pause.at(pace.pause_level(end)))
     text = caption.lines.join(" ")
     rate = limits.pacing.rate.at(pace.rate_level(start))
     var length = try (F64(1_000_000 * text.words().count()) / F64(rate.units)).round().to_int()
     characters = caption.lines.join("").char_list().size
-    while model_breaks(limits.reading, characters, length) { length += 1 }
+    if model_breaks(limits.reading, characters, length) { counted += 1 }
+    if counted == limits.fault_every {
+      counted = 0
+    } else {
+      while model_breaks(limits.reading, characters, length) { length += 1 }
+    }
 
     if start + length > limits.film_length { return none }
     end = start + length
@@ -175,14 +180,16 @@ fn model_breaks(limits: ReadingLimits, characters: Int, length: Int) -> Bool {
 // These lie around the cues' own speeds and lengths, so that some cues are held and some aren't.
 type LikelyCps = Int where 4000 <= it <= 30_000
 type LikelyDuration = Ms where 1 <= it <= 4000
+type LikelyPeriod = Int where 1 <= it <= 5
 type Width = Int where 11 <= it <= 50
 
-test "holds agree with a slow model" (
+test "holds and faults agree with a slow model" (
   seed: u64,
   length: u16,
   max_chars: Width,
   cps: LikelyCps?,
   min_duration: LikelyDuration?,
+  period: LikelyPeriod?,
 ) {
   plain = film_of(seed, Int(length), max_chars)
   reading = ReadingLimits {
@@ -194,7 +201,7 @@ test "holds agree with a slow model" (
     ..plain,
     scene_length: 10_000,
     schedule: Schedule([TimeRange { low: 8000, high: 20_000 }], [], minute),
-    limits: Limits { ..plain.limits, reading },
+    limits: Limits { ..plain.limits, reading, fault_every: period.map(n => n) },
   }
 
   expect cues_of(film) == model_cues(film)
@@ -205,4 +212,14 @@ test "no cue breaks any reading limits, however strict" (seed: u64, reading: Rea
   for cue in cues_of(Film { ..plain, limits: Limits { ..plain.limits, reading } }) {
     expect not model_breaks(reading, cue.caption.lines.join("").char_count(), cue.end - cue.start)
   }
+}
+
+test "with every rushed cue a fault, the track is the same as with no limits" (
+  seed: u64,
+  length: ShortFilm,
+  reading: ReadingLimits,
+) {
+  plain = film_of(seed, length)
+  expect cues_of(Film { ..plain, limits: Limits { ..plain.limits, reading, fault_every: 1 } })
+    == cues_of(plain)
 }

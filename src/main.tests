@@ -561,3 +561,71 @@ test "the reading limits can be at the ends of their ranges" with scenarios {
       == refusal("the film is too short for a pause and a word")
   })
 }
+
+test "--fault-every 1 holds no cue" with scenarios {
+  expected = """
+    1
+    00:00:00,713 --> 00:00:02,173
+    Everything find careful yes careful.
+
+    2
+    00:00:02,902 --> 00:00:06,116
+    Us forget we it need believe
+    close had we're because must?
+
+
+    """
+
+  expect_track("--length 7s --min-duration 2s --fault-every 1", expected)
+}
+
+test "faults go by characters and not bytes" with scenarios {
+  expected = """
+    1
+    00:00:01,000 --> 00:00:02,300
+    Été été 猫猫猫猫?
+
+    2
+    00:00:03,300 --> 00:00:06,500
+    Été 猫猫猫猫 été été
+    été été été 猫猫猫猫
+
+    3
+    00:00:06,600 --> 00:00:07,800
+    猫猫猫猫 été 猫猫猫猫,
+
+    4
+    00:00:07,900 --> 00:00:09,200
+    été 猫猫猫猫 été,
+
+    5
+    00:00:09,300 --> 00:00:11,700
+    été été 猫猫猫猫
+    猫猫猫猫 猫猫猫猫 été.
+
+
+    """
+
+  with_tool(() => {
+    scenarios.write_file("w.txt", "été 猫猫猫猫\n")
+    arguments = "--seed 7 --length 12s --words w.txt --max-chars 20 --rate 2.5 --pause 100ms"
+      + " --sentence-pause 1s --max-cps 10 --fault-every 2"
+    expect run_command(arguments) == CommandResult { stdout: expected }
+  })
+}
+
+test "--fault-every is refused without a limit, or unless it's a whole number from 1"
+    with scenarios {
+  with_tool(() => {
+    expect run_command("--length 10s --fault-every 3")
+      == refusal("--fault-every needs --max-cps or --min-duration (see --help)")
+    for value in ["0", "-1", "1.5", "often"] {
+      run = run_command("--max-cps 17 --fault-every {value} -o film.srt")
+      expect run.exit_code == 2 and run.stderr.starts_with("pace: --fault-every")
+      expect read_file("film.srt") is none
+    }
+
+    expect run_command("--max-cps 17 --fault-every {Int.max_value()}")
+      == run_command("--max-cps 17")
+  })
+}

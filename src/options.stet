@@ -4,7 +4,7 @@ import ./dialogue { Film }
 import ./ranges { Ms, Pacing, RateRange, TimeRange }
 import ./reading { Cps, ReadingLimits }
 import ./scenes { Schedule }
-import ./track { Limits }
+import ./track { FaultEvery, Limits }
 
 // Generates a SubRip test track whose speaking rate and pauses drift smoothly over a film.
 pub data Options {
@@ -20,11 +20,14 @@ pub data Options {
   max_chars: MaxChars = 42,  // the most characters on a line
   max_cps: Cps?,  // hold each cue long enough to have at most this many characters a second
   min_duration: Length?,  // hold each cue for at least this long, such as 833ms
+  fault_every: FaultEvery?,  // of the cues that need holding, leave every Nth as a fault
   out: cli.File?,  // where to save the track (default: print it)
   chart: cli.File?,  // where to save an SVG chart of its pace
 }
   where pause.high < sentence_pause.low,
-    "the shortest --sentence-pause must be above the longest --pause"
+    "the shortest --sentence-pause must be above the longest --pause",
+    fault_every is none or max_cps is not none or min_duration is not none,
+    "--fault-every needs --max-cps or --min-duration"
 
 pub Options is cli.Cli {
   rate as "--rate LOW..HIGH",
@@ -52,6 +55,7 @@ pub fn Options.film(self) -> Film {
       and result.limits.film_length == @length.ms()
       and result.limits.reading.max_cps == @max_cps
       and result.limits.reading.min_duration == @min_duration?.ms()
+      and result.limits.fault_every == @fault_every
       and result.limits.pacing
         == Pacing { rate: @rate, pause: @pause, sentence_pause: @sentence_pause }
   }
@@ -62,6 +66,12 @@ pub fn Options.film(self) -> Film {
     seed: @seed,
     scene_length: @scene_length.ms(),
     schedule: Schedule(@busy, @quiet, @length.ms()),
-    limits: Limits { film_length: @length.ms(), max_chars: @max_chars, pacing, reading },
+    limits: Limits {
+      film_length: @length.ms(),
+      max_chars: @max_chars,
+      pacing,
+      reading,
+      fault_every: @fault_every,
+    },
   }
 }

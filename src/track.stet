@@ -6,15 +6,22 @@ import ./tempo { Tempo }
 
 pub data Cue { start: Ms, end: Ms, caption: Caption }
 
+pub type FaultEvery = Int where it >= 1, "must be at least 1"
+
 // What the user asked of the track.
 pub data Limits {
   film_length: Ms,
   max_chars: Int,
   pacing: Pacing,
   reading: ReadingLimits = ReadingLimits {},
+  fault_every: FaultEvery? = none,
 }
 
-pub type Track { pub readonly limits: Limits, pub readonly cues: List<Cue> = [] }
+pub type Track {
+  pub readonly limits: Limits,
+  pub readonly cues: List<Cue> = [],
+  rushed_count: Size = 0,  // the cues whose spoken length would break a reading limit
+}
   // No two cues overlap.
   claim every later in 0..@cues.size {
     every earlier in 0..later { @cues[earlier].end <= @cues[later].start }
@@ -106,10 +113,11 @@ pub fn Track.add_all(edit self, captions: [Caption], tempo: Tempo) -> Bool {
   // One word is only refused when the film has run out.
   claim if not result and captions.size == 1 and layout.is_one_word(captions[0]) { @is_full() }
 
-  size_before = @cues.size
+  (size_before, rushed_before) = (@cues.size, @rushed_count)
   for caption in captions {
     if not @add(caption, tempo) {
       @cues.truncate(size_before)
+      @rushed_count = rushed_before
       return false
     }
   }
@@ -132,10 +140,18 @@ fn Track.add(edit self, caption: Caption, tempo: Tempo) -> Bool {
     (spoken_ms - 1) * @limits.pacing.rate.low.units < 1_000_000
   }
 
-  end = start + max(spoken_ms, @limits.reading.shortest_ms(caption))
+  shortest_ms = @limits.reading.shortest_ms(caption)
+  is_rushed = spoken_ms < shortest_ms
+  end = start + if is_rushed and not @is_fault_due() { shortest_ms } else { spoken_ms }
   if end > @limits.film_length { return false }
   @cues.push(Cue { start, end, caption })
+  if is_rushed { @rushed_count += 1 }
   true
+}
+
+// Whether the next rushed cue is left as a fault, and isn't held.
+fn Track.is_fault_due(self) -> Bool {
+  @limits.fault_every is some(period) and (@rushed_count + 1) % period == 0
 }
 
 // The film opens as if a sentence had just ended.

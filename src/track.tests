@@ -52,3 +52,22 @@ test "a sentence that runs past the end of the film is left out whole" {
   expect not track.say(["Well,", "no."])
   expect track.times() == [(700, 1200)]
 }
+
+// A word takes 500 ms, so a cue of one word is rushed, and one of two is exactly at the limit.
+fn faulty_track(film_length: Ms) -> Track {
+  reading = ReadingLimits { min_duration: 1000 }
+  Track(Limits { ..steady_track(film_length).limits, reading, fault_every: 2 })
+}
+
+test "only rushed cues count toward a fault, and one that's exactly at a limit isn't rushed" {
+  var track = faulty_track(60_000)
+  expect track.say(["One,", "and then,", "two,", "three,", "and then,", "four."])
+  expect track.times().map(((start, end)) => end - start) == [1000, 1000, 500, 1000, 1000, 500]
+}
+
+test "the cues of a sentence that's left out don't count toward a fault" {
+  var track = faulty_track(3000)
+  expect not track.say(["Well,", "there is no time for this."])
+  expect track.say(["Well,", "no."])
+  expect track.times() == [(700, 1700), (1800, 2300)]
+}
