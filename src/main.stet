@@ -4,6 +4,7 @@ import io
 import system
 import ./chart
 import ./dialogue
+import ./key
 import ./options { Options }
 import ./subrip
 import ./vocabulary
@@ -16,9 +17,12 @@ fn run(options: Options) {
   refuse_same_file(options.out, options.words, "--out and --words")
   refuse_same_file(options.chart, options.words, "--chart and --words")
   refuse_same_file(options.chart, options.out, "--chart and --out")
+  refuse_same_file(options.key, options.words, "--key and --words")
+  refuse_key_over_output(options)
   if options.out is none {
     refuse_printing_into(options.words, "--words")
     refuse_printing_into(options.chart, "--chart")
+    refuse_printing_into(options.key, "--key")
   }
 
   film = options.film() catch e { fail Failure.refused(e.message) }
@@ -39,6 +43,11 @@ fn run(options: Options) {
     refuse_same_file(options.chart, options.out, "--chart and --out")
     write(file.path(), chart.draw(film, spoken.cues))
   }
+
+  if options.key is some(file) {
+    refuse_key_over_output(options)
+    write(file.path(), key.encode(spoken.cues, film.limits.reading))
+  }
 }
 
 fn read_word_list(file: cli.File?) -> Text {
@@ -55,6 +64,11 @@ fn refuse_same_file(first: cli.File?, second: cli.File?, names: Str) {
   (some(one), some(other)) = (first, second) else return
   is_same = io.is_same_file(one.path(), other.path()) catch e { fail Failure.write_failed("{e}") }
   if is_same { fail Failure.refused("{names} are the same file") }
+}
+
+fn refuse_key_over_output(options: Options) {
+  refuse_same_file(options.key, options.out, "--key and --out")
+  refuse_same_file(options.key, options.chart, "--key and --chart")
 }
 
 // A shell may have pointed standard output at the file.

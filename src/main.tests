@@ -445,11 +445,14 @@ test "a track whose name can't be looked up ends the tool with 3" with scenarios
 // It doesn't matter why the file can't be used, or what other files are named.
 test "a bad output ends the tool with 3, and a bad word list with 2" with scenarios {
   bad = each("{overlong_name}", "missing/name", "words/name", ".")
-  (culprit, exit_code) = each(("--out", 3), ("--chart", 3), ("--words", 2))
+  (culprit, exit_code) = each(("--out", 3), ("--chart", 3), ("--key", 3), ("--words", 2))
   var arguments = "--length 7s {culprit} {bad}"
-  for (option, file) in [("--out", "empty"), ("--chart", "bad"), ("--words", "words")] {
+  others = [("--out", "empty"), ("--chart", "bad"), ("--key", "key.csv"), ("--words", "words")]
+  for (option, file) in others {
     if option != culprit and each(false, true) { arguments += " {option} {file}" }
   }
+
+  if arguments.contains("--key") { arguments += " --max-cps 17" }
 
   with_tool(() => { expect run_command(arguments).exit_code == exit_code })
 }
@@ -627,5 +630,141 @@ test "--fault-every is refused without a limit, or unless it's a whole number fr
 
     expect run_command("--max-cps 17 --fault-every {Int.max_value()}")
       == run_command("--max-cps 17")
+  })
+}
+
+const key_header = "cue,start_ms,end_ms,characters,cps,breaks\n"
+
+test "the key lists the faults" with scenarios {
+  expected = """
+    1
+    00:00:00,775 --> 00:00:03,187
+    Little will bring the night truth any we,
+
+    2
+    00:00:03,297 --> 00:00:04,118
+    that leave already,
+
+    3
+    00:00:04,228 --> 00:00:05,061
+    isn't.
+
+    4
+    00:00:05,834 --> 00:00:07,211
+    On without stranger want I.
+
+    5
+    00:00:07,984 --> 00:00:10,220
+    Where under tonight home road trouble.
+
+    6
+    00:00:10,997 --> 00:00:13,510
+    Until back take run on close truth to she?
+
+
+    """
+
+  with_tool(() => {
+    arguments = "--seed 18 --length 14s --busy 0s..14s --max-cps 17 --min-duration 833ms"
+      + " --fault-every 2 --key k.csv"
+    expect run_command(arguments) == CommandResult { stdout: expected }
+    expect read_file("k.csv")
+      == "{key_header}2,3297,4118,19,23.143,cps+duration\n4,5834,7211,27,19.608,cps\n"
+  })
+}
+
+test "with no faults the key has only its header, and it replaces an existing file" with scenarios {
+  limit = each("--max-cps 17", "--min-duration 2s")
+  with_tool(() => {
+    expect run_command("{limit} --key bad") == run_command(limit)
+    expect read_file("bad") == key_header
+  })
+}
+
+type Period = Int where 1 <= it <= 4
+
+test "the key has just the cues that a checker of the file would flag" (
+  seed: u64,
+  max_chars: Width,
+  max_cps: Speed,
+  extra_duration: Spread,
+  period: Period?,
+) with scenarios {
+  min_duration = 1 + extra_duration
+  var arguments = "--words words --seed {seed} --length 1m --max-chars {max_chars}"
+    + " --max-cps {max_cps} --min-duration {min_duration}ms --key key.csv"
+  if period is some(n) { arguments += " --fault-every {n}" }
+
+  with_tool(() => {
+    var flagged = Text(key_header)
+    for at, cue in read_cues(run_command(arguments).stdout) {
+      (characters, length) = (cue.lines.join("").char_count(), cue.end - cue.start)
+      var breaks = List<Text>()
+      if 1000 * characters > max_cps * length { breaks.push("cps") }
+      if length < min_duration { breaks.push("duration") }
+      if breaks.is_empty() { continue }
+
+      cps = (1_000_000 * characters + length - 1) / length
+      flagged += "{at + 1},{cue.start},{cue.end},{characters},"
+      flagged += "{cps / 1000}.{(cps % 1000).zero_pad(3)},{breaks.join("+")}\n"
+    }
+
+    expect read_file("key.csv") == flagged
+    expect period is not none or flagged == key_header
+  })
+}
+
+test "--key is refused without a limit, and a refused run saves no key" with scenarios {
+  with_tool(() => {
+    expect run_command("--key key.csv -o film.srt")
+      == refusal("--key needs --max-cps or --min-duration (see --help)")
+    expect run_command("--key key.csv -o film.srt --max-cps 0").exit_code == 2
+    expect run_command("--key key.csv -o film.srt --min-duration 1h").exit_code == 2
+    expect read_file("film.srt") is none and read_file("key.csv") is none
+  })
+}
+
+test "the key can't overwrite the word list, or an existing track or chart" with scenarios {
+  option = each("--words", "--out", "--chart")
+  name = each("w.txt", "./w.txt")
+  with_tool(() => {
+    scenarios.write_file("w.txt", "apple pear\n")
+    expect run_command("--length 10s {option} w.txt --max-cps 17 --key {name}")
+      == refusal("--key and {option} are the same file")
+    expect read_file("w.txt") == "apple pear\n"
+  })
+}
+
+test "the key can't overwrite a new track or chart" with scenarios {
+  (option, name) = each(("--out", "film"), ("--chart", "pace"))
+  with_tool(() => {
+    expect run_command("--max-cps 17 -o film --chart pace --key ./{name}")
+      == refusal("--key and {option} are the same file")
+    expect read_file("film") == run_command("--max-cps 17").stdout
+    expect read_file("pace") is some(svg) and svg.starts_with("<svg ")
+  })
+}
+
+test "the key is written last" with scenarios {
+  with_tool(() => {
+    expect run_command("--max-cps 17 --chart missing/pace.svg --key key.csv").exit_code == 3
+    expect read_file("key.csv") is none
+
+    expect run_command("--max-cps 17 -o film.srt --chart pace.svg --key missing/key.csv")
+      == CommandResult {
+        exit_code: 3,
+        stderr: "pace: \"missing/key.csv\": no such file or folder\n",
+      }
+
+    expect read_file("film.srt") is not none and read_file("pace.svg") is not none
+  })
+}
+
+test "nothing is written if the key's name can't be looked up" with scenarios {
+  out = each("", " -o film.srt")
+  with_tool(() => {
+    run = run_command("--max-cps 17 --chart pace.svg --key {overlong_name}{out}")
+    expect run.exit_code == 3 and run.stdout == ""
+    expect read_file("film.srt") is none and read_file("pace.svg") is none
   })
 }

@@ -23,11 +23,14 @@ pub data Options {
   fault_every: FaultEvery?,  // of the cues that need holding, leave every Nth as a fault
   out: cli.File?,  // where to save the track (default: print it)
   chart: cli.File?,  // where to save an SVG chart of its pace
+  key: cli.File?,  // where to save a CSV list of the cues that break a reading limit
 }
   where pause.high < sentence_pause.low,
     "the shortest --sentence-pause must be above the longest --pause",
     fault_every is none or max_cps is not none or min_duration is not none,
-    "--fault-every needs --max-cps or --min-duration"
+    "--fault-every needs --max-cps or --min-duration",
+    key is none or max_cps is not none or min_duration is not none,
+    "--key needs --max-cps or --min-duration"
 
 pub Options is cli.Cli {
   rate as "--rate LOW..HIGH",
@@ -36,6 +39,7 @@ pub Options is cli.Cli {
   busy as "--busy FROM..TO",
   quiet as "--quiet FROM..TO",
   chart as "--chart FILE",
+  key as "--key FILE",
   out as "-o --out FILE"
 }
 

@@ -19,3 +19,22 @@ pub fn ReadingLimits.shortest_ms(self, caption: Caption) -> Int {
   cps = @max_cps else return for_duration
   max((1_000_000 * caption.char_count()).ceil_div(cps.units), for_duration)
 }
+
+// Which limits a cue breaks, and the key's name for that.
+pub table Breach | label: Str {
+  cps            | "cps"
+  duration       | "duration"
+  both           | "cps+duration"
+}
+
+// Returns none if a cue of this length meets both limits.
+pub fn ReadingLimits.breach(self, characters: Int, length_ms: Int) -> Breach? {
+  is_too_fast = @max_cps is some(cps) and 1_000_000 * characters > cps.units * length_ms
+  is_too_brief = @min_duration is some(shortest) and length_ms < shortest
+  match (is_too_fast, is_too_brief) {
+    (false, false) => none
+    (true, false) => :cps
+    (false, true) => :duration
+    (true, true) => :both
+  }
+}
