@@ -1,15 +1,17 @@
-// Draws a track's words per second over time as SVG, with its pauses below.
+// Draws a track's words per second over time as SVG, with its pauses and any reading speed below.
 import markup
 import ./axis { Tick }
 import ./dialogue { Film }
 import ./measure { Point }
+import ./reading { Cps }
 import ./scenes { Mood }
 import ./track { Cue }
+import ./ranges
 
 const width = 1100
-const height = 600
 const plot_left = 64.0
 const plot_width = 1000.0
+const bottom_margin = 40.0
 
 // How many points a line has at most, however long the film is.
 const most_points = 1000
@@ -21,20 +23,30 @@ const shortest_overall_window_ms = 15_000
 data Series { name: Text, color: Text, points: List<Point> }
 
 // `highest` is the top of the range that was asked for, which the axis shows even if it's unused.
-data Panel { title: Text, top: F64, height: F64, highest: F64, series: List<Series> }
+data Panel {
+  title: Text,
+  top: F64,
+  height: F64,
+  highest: F64,
+  series: List<Series>,
+  limit: Cps? = none,
+}
 
 pub fn draw(film: Film, cues: [Cue]) -> Text {
   words = cues.sum(cue => cue.caption.word_count())
   summary =
     "Seed {film.seed}: {words.with_noun("word", "words")} in {cues.size.with_noun("cue", "cues")}"
-  panels = [rate_panel(film, cues), pause_panel(film, cues)].map(panel => draw_panel(panel, film))
+  var panels: List<Panel> = [rate_panel(film, cues), pause_panel(film, cues)]
+  if film.limits.reading.max_cps is some(limit) { panels.push(reading_panel(film, cues, limit)) }
+  lowest = panels[panels.size - 1]
+  height = lowest.top + lowest.height + bottom_margin
   svg: Html = """
     <svg xmlns="http://www.w3.org/2000/svg" viewBox="0 0 {width} {height}" width="{width}" height="{height}" font-family="sans-serif" font-size="13" fill="#444">
     <title>Dialogue pace. {summary}</title>
     <rect width="{width}" height="{height}" fill="white"/>
     <text x="{plot_left}" y="32" font-size="20" font-weight="bold" fill="#111">Dialogue pace</text>
     <text x="{plot_left + plot_width}" y="32" text-anchor="end">{summary}</text>
-    {panels}</svg>
+    {panels.map(panel => draw_panel(panel, film))}</svg>
 
     """
 
@@ -51,7 +63,7 @@ fn rate_panel(film: Film, cues: [Cue]) -> Panel {
     title: "Words per second",
     top: 80.0,
     height: 270.0,
-    highest: F64(film.limits.pacing.rate.high.units) / 1000.0,
+    highest: float_of(film.limits.pacing.rate.high),
     series: [
       Series { name: "counting pauses", color: "#8fb3d9", points: overall },
       Series { name: "while speaking", color: "#14508f", points: speaking },
@@ -74,6 +86,20 @@ fn pause_panel(film: Film, cues: [Cue]) -> Panel {
     ],
   }
 }
+
+fn reading_panel(film: Film, cues: [Cue], limit: Cps) -> Panel {
+  peaks = measure.peak_reading_speed(cues, window_ms(film, most_points))
+  Panel {
+    title: "Characters per second",
+    top: 630.0,
+    height: 200.0,
+    highest: float_of(limit),
+    series: [Series { name: "fastest cue", color: "#1f7a6b", points: peaks }],
+    limit,
+  }
+}
+
+fn float_of(number: ranges.Thousandths) -> F64 { F64(number.units) / 1000.0 }
 
 // Where a panel's times and values go on the page.
 data Scale { film_length: F64, top_value: F64, top: F64, bottom: F64 }
@@ -103,9 +129,17 @@ fn draw_panel(panel: Panel, film: Film) -> Html {
   values = ticks.map(tick => draw_value_tick(tick, scale))
   times = axis.time_ticks(film.limits.film_length).map(tick => draw_time_tick(tick, scale))
   lines = List.filled_by(panel.series.size, at => draw_series(panel.series[at], at, scale))
+
+  // Held cues lie along the limit, so it's painted over their line.
+  limit: Html = if panel.limit is some(cps) {
+    draw_limit(cps, panel.series.size, scale)
+  } else {
+    ""
+  }
+
   """
     <text x="{plot_left}" y="{panel.top - 12.0}" font-weight="bold">{panel.title}</text>
-    {bands}{values}{times}{lines}
+    {bands}{values}{times}{lines}{limit}
     """
 }
 
@@ -143,11 +177,14 @@ fn draw_time_tick(tick: Tick, scale: Scale) -> Html {
     """
 }
 
-// Draws the line and its entry in the legend, whose places are counted from the right.
+// The legend's places are counted from the right.
+fn legend_left(place: Int) -> F64 { plot_left + plot_width - 145.0 - 165.0 * F64(place) }
+
+// Draws the line and its entry in the legend.
 fn draw_series(series: Series, place: Int, scale: Scale) -> Html {
   if series.points.is_empty() { return "" }
   points = series.points.map(point => "{scale.x(point.time_ms)},{scale.y(point.value)}").join(" ")
-  legend_x = plot_left + plot_width - 145.0 - 165.0 * F64(place)
+  legend_x = legend_left(place)
 
   // The segment of no length, h0, makes a single point show as a dot as wide as the stroke. A
   // panel's second line is painted over its first, so the first has the larger dot.
@@ -157,6 +194,19 @@ fn draw_series(series: Series, place: Int, scale: Scale) -> Html {
     <path d="M{points}h0" fill="none" stroke="{series.color}" stroke-width="{stroke_width}" stroke-linejoin="round" stroke-linecap="round"/>
     <path d="M{legend_x} {scale.top - 16.0}h20" stroke="{series.color}" stroke-width="3"/>
     <text x="{legend_x + 26.0}" y="{scale.top - 12.0}">{series.name}</text>
+
+    """
+}
+
+const limit_color = "#c0392b"
+
+// Draws the dashed line and its entry in the legend.
+fn draw_limit(limit: Cps, place: Int, scale: Scale) -> Html {
+  legend_x = legend_left(place)
+  """
+    <path d="M{plot_left} {scale.y(float_of(limit))}h{plot_width}" stroke="{limit_color}" stroke-width="1.5" stroke-dasharray="8 4"/>
+    <path d="M{legend_x} {scale.top - 16.0}h20" stroke="{limit_color}" stroke-width="1.5" stroke-dasharray="8 4"/>
+    <text x="{legend_x + 26.0}" y="{scale.top - 12.0}">limit of {limit.text().without_trailing_zeros()}</text>
 
     """
 }

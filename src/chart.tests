@@ -1,5 +1,6 @@
 import ./layout { Caption }
 import ./ranges { Pacing, RateRange, TimeRange }
+import ./reading { ReadingLimits }
 import ./scenes { Schedule }
 import ./track { Limits }
 
@@ -30,8 +31,9 @@ fn even_cues(film_length: ranges.Ms, every_ms: Int) -> List<Cue> {
 data DrawnLine { points: List<Text>, round_stroke_width: Int }
 
 // The lines in the order that they're painted. The rate that counts pauses comes first.
-fn drawn_lines(film_length: ranges.Ms, cues: [Cue]) -> List<DrawnLine> {
-  film = Film { ..short_film(), limits: Limits { ..short_film().limits, film_length } }
+fn drawn_lines(film_length: ranges.Ms, cues: [Cue], max_cps: Cps? = none) -> List<DrawnLine> {
+  limits = Limits { ..short_film().limits, film_length, reading: ReadingLimits { max_cps } }
+  film = Film { ..short_film(), limits }
   draw(film, cues).lines().filter_map(line => {
     (path, some(style)) = line.cut_text(`h0" fill="none"`) else return none
     expect style.contains(`stroke-linecap="round"`)
@@ -121,4 +123,55 @@ test "a track with no pauses has no legend for them" {
 
 test "the axis grows to hold a rate above the range" {
   expect draw(short_film(), [cue(0, 200, "A.")]).contains(`d="M74,80h0"`)
+}
+
+fn limited(film: Film, reading: ReadingLimits) -> Film {
+  Film { ..film, limits: Limits { ..film.limits, reading } }
+}
+
+// These have 8, 20 and 2 characters a second.
+fn uneven_cues() -> List<Cue> {
+  [cue(0, 1000, "A b c d,"), cue(1500, 1700, "e f."), cue(4500, 6500, "G h.")]
+}
+
+test "--max-cps adds a panel below the others, with the same times and scenes" {
+  film = short_film([TimeRange { low: 8000, high: 60_000 }])
+  plain = draw(film, uneven_cues())
+  svg = draw(limited(film, ReadingLimits { max_cps: 12.5 }), uneven_cues())
+  expect plain.contains(`viewBox="0 0 1100 600" width="1100" height="600"`)
+
+  others = plain.trim_suffix("</svg>\n").replace(`600"`, `870"`)
+  panel = svg.strip_prefix(others) else panic("the other panels changed")
+  expect panel.starts_with(`<text x="64" y="618" font-weight="bold">Characters per second<`)
+  expect panel.contains(`<rect x="864" y="630" width="200" height="200" fill="#e2f2e8"`)
+  expect panel.contains(`<text x="564" y="850" text-anchor="middle">0:05<`)
+  expect panel.contains(`d="M114,750 224,630 614,810h0" fill="none"`)
+  expect panel.contains(`d="M64 705h1000" stroke="#c0392b" stroke-width="1.5" stroke-dasharray`)
+  expect panel.contains(">limit of 12.5<") and panel.contains(">fastest cue<")
+}
+
+test "--min-duration alone adds no panel" {
+  expect draw(limited(short_film(), ReadingLimits { min_duration: 500 }), uneven_cues())
+    == draw(short_film(), uneven_cues())
+}
+
+test "the axis reaches a limit that's far above every cue" {
+  svg = draw(limited(short_film(), ReadingLimits { max_cps: 1000 }), uneven_cues())
+  expect svg.contains(`d="M64 630h1000" stroke="#c0392b"`)
+}
+
+test "the reading speed of a single cue is a dot" {
+  expect drawn_lines(3000, [cue(1000, 3000, "A b.")], max_cps: 4).last()
+    == DrawnLine { points: ["730.7,730"], round_stroke_width: 12 }
+}
+
+type CueIndex = Int where 0 <= it < 2500
+
+test "one fault among thousands of cues keeps its height, in at most 1000 points" (at: CueIndex) {
+  var cues = even_cues(2_500_000, 1000)  // Each has 4 characters a second.
+  cues[at].end = cues[at].start + 100
+  line = drawn_lines(2_500_000, cues, max_cps: 10)[4]
+  expect 900 <= line.points.size <= 1000
+  expect line.points.count(point => point.ends_with(",630")) == 1
+  expect line.points.count(point => point.ends_with(",790")) == line.points.size - 1
 }

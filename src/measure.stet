@@ -11,6 +11,22 @@ pub fn speaking_rate(cues: [Cue], window_ms: Int) -> List<Point> {
   averaged(cues.map(cue => rate_of(cue)), window_ms)
 }
 
+// Characters per second, of the fastest cue in each window. An average could hide a fault.
+pub fn peak_reading_speed(cues: [Cue], window_ms: Int) -> List<Point> {
+  require window_ms > 0
+
+  cues.chunks_by(cue => middle_of(cue) / window_ms).map(window => {
+    fastest = window.max_by(cue => reading_speed(cue)) else panic("a window has a cue")
+    Point { time_ms: F64(middle_of(fastest)), value: reading_speed(fastest) }
+  })
+}
+
+fn reading_speed(cue: Cue) -> F64 {
+  F64(1000 * cue.caption.char_count()) / F64(cue.end - cue.start)
+}
+
+fn middle_of(cue: Cue) -> Int { (cue.start + cue.end) / 2 }
+
 // Words per second, counting the silence after each cue.
 pub fn overall_rate(cues: [Cue], film_length: Int, shortest_ms: Int) -> List<Point> {
   stretches(cues, film_length, shortest_ms).map(stretch => Point {
@@ -69,7 +85,7 @@ pub fn pauses(cues: [Cue], kind: Gap, window_ms: Int) -> List<Point> {
 
 fn rate_of(cue: Cue) -> Sample {
   Sample {
-    time_ms: (cue.start + cue.end) / 2,
+    time_ms: middle_of(cue),
     amount: 1000 * cue.caption.word_count(),
     per: cue.end - cue.start,
   }

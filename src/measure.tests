@@ -34,3 +34,10 @@ test "the two kinds of pause are measured apart" {
   expect pairs(pauses(three_cues(), :after_sentence, 1)) == [(2250.0, 3.0)]
   expect pauses(three_cues()[..1], :mid_sentence, 1).is_empty()
 }
+
+test "the reading speed is that of the fastest cue in each window, at that cue's time" {
+  expect pairs(peak_reading_speed(three_cues(), 1))
+    == [(500.0, 18.0), (1750.0, 9.0), (5500.0, 12.0)]
+  expect pairs(peak_reading_speed(three_cues(), 2000)) == [(500.0, 18.0), (5500.0, 12.0)]
+  expect pairs(peak_reading_speed(three_cues()[1..], 10_000)) == [(5500.0, 12.0)]
+}
