@@ -50,7 +50,13 @@ pub fn Caption.word_count(self) -> Int {
 }
 
 // The break between two lines isn't a character.
-pub fn Caption.char_count(self) -> Int { @lines.sum(line => line.char_count()) }
+pub spec fn characters_in(caption: Caption) -> Int { caption.lines.sum(line => line.char_count()) }
+
+pub fn Caption.char_count(self) -> Int {
+  claim result == characters_in(self)
+
+  @lines.sum(line => line.char_count())
+}
 
 // Returns none if a word is too long for a line.
 pub fn captions(words: [Text], max_chars: Int) -> List<Caption>? {

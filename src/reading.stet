@@ -15,6 +15,9 @@ pub spec fn ReadingLimits.allows(self, characters: Int, length_ms: Int) -> Bool 
 
 // The fewest whole milliseconds that meet both limits.
 pub fn ReadingLimits.shortest_ms(self, caption: Caption) -> Int {
+  claim @allows(layout.characters_in(caption), result)
+  claim not @allows(layout.characters_in(caption), result - 1)
+
   for_duration = @min_duration else 0
   cps = @max_cps else return for_duration
   max((1_000_000 * caption.char_count()).ceil_div(cps.units), for_duration)

@@ -21,6 +21,7 @@ pub type Track {
   pub readonly limits: Limits,
   pub readonly cues: List<Cue> = [],
   rushed_count: Size = 0,  // the cues whose spoken length would break a reading limit
+  unheld: ProofOnly<List<Cue>> = proof_only([]),  // each cue, at its spoken length
 }
   // No two cues overlap.
   claim every later in 0..@cues.size {
@@ -28,7 +29,20 @@ pub type Track {
   }
   claim every cue in @cues { cue.start < cue.end <= @limits.film_length }
   claim every cue in @cues { layout.fits(cue.caption, @limits.max_chars) }
-  claim every cue in @cues { keeps_rate(cue, @limits) }
+  claim every cue in @unheld { keeps_rate(cue, @limits.pacing) }
+  claim @unheld.size == @cues.size
+    and every at, cue in @cues { is_spoken_or_just_held(cue, @unheld[at], @limits.reading) }
+  // No cue breaks a reading limit unless faults were asked for.
+  claim if @limits.fault_every is none {
+    every cue in @cues { is_readable(cue, @limits.reading) }
+  }
+  // If they were, they're just the Nth of the rushed cues, the 2Nth and so on.
+  claim if @limits.fault_every is some(period) {
+    every at, cue in @cues {
+      is_readable(cue, @limits.reading) != is_nth_rushed(@unheld, at, period, @limits.reading)
+    }
+  }
+  claim @rushed_count == count_rushed(@unheld, @limits.reading)
   // The film opens with a sentence pause.
   claim if @cues.first() is some(first) {
     @limits.pacing.sentence_pause.low <= first.start <= @limits.pacing.sentence_pause.high
@@ -38,13 +52,32 @@ pub type Track {
   claim every at in 1..@cues.size { keeps_pause(@cues[at - 1], @cues[at], @limits.pacing) }
 
 // Whether the cue's words per second are in range, give or take half a millisecond of its length.
-// It may only be slower if a millisecond less would break a reading limit.
-spec fn keeps_rate(cue: Cue, limits: Limits) -> Bool {
-  length = cue.end - cue.start
+spec fn keeps_rate(cue: Cue, pacing: Pacing) -> Bool {
+  half_ms = 2 * (cue.end - cue.start)
   scaled_words = 2_000_000 * cue.caption.word_count()
-  scaled_words <= (2 * length + 1) * limits.pacing.rate.high.units
-    and ((2 * length - 1) * limits.pacing.rate.low.units <= scaled_words
-      or not limits.reading.allows(cue.caption.char_count(), length - 1))
+  (half_ms - 1) * pacing.rate.low.units <= scaled_words <= (half_ms + 1) * pacing.rate.high.units
+}
+
+pub spec fn is_readable(cue: Cue, limits: ReadingLimits) -> Bool {
+  limits.allows(layout.characters_in(cue.caption), cue.end - cue.start)
+}
+
+// Whether the cue has its spoken length, or else is longer by the least that meets the limits.
+spec fn is_spoken_or_just_held(cue: Cue, unheld: Cue, limits: ReadingLimits) -> Bool {
+  is_just_held = cue.end > unheld.end
+    and is_readable(cue, limits)
+    and not limits.allows(layout.characters_in(cue.caption), cue.end - cue.start - 1)
+  cue.start == unheld.start
+    and cue.caption == unheld.caption
+    and (cue.end == unheld.end or is_just_held)
+}
+
+spec fn count_rushed(unheld: [Cue], limits: ReadingLimits) -> Int {
+  unheld.count(cue => not is_readable(cue, limits))
+}
+
+spec fn is_nth_rushed(unheld: [Cue], at: Int, period: Int, limits: ReadingLimits) -> Bool {
+  not is_readable(unheld[at], limits) and count_rushed(unheld[..at + 1], limits) % period == 0
 }
 
 spec fn keeps_pause(cue: Cue, next: Cue, pacing: Pacing) -> Bool {
@@ -117,6 +150,7 @@ pub fn Track.add_all(edit self, captions: [Caption], tempo: Tempo) -> Bool {
   for caption in captions {
     if not @add(caption, tempo) {
       @cues.truncate(size_before)
+      @unheld = proof_only(@unheld[..size_before])
       @rushed_count = rushed_before
       return false
     }
@@ -130,6 +164,7 @@ fn Track.add(edit self, caption: Caption, tempo: Tempo) -> Bool {
   claim @limits == old @limits
   claim (old @cues).is_prefix_of(@cues)
   claim @cues.size == old @cues.size + if result { 1 } else { 0 }
+  claim (old @unheld).is_prefix_of(@unheld)
   claim if result { @cues[old @cues.size].caption == caption }
   claim if not result and layout.is_one_word(caption) { @is_full() }
 
@@ -144,7 +179,10 @@ fn Track.add(edit self, caption: Caption, tempo: Tempo) -> Bool {
   is_rushed = spoken_ms < shortest_ms
   end = start + if is_rushed and not @is_fault_due() { shortest_ms } else { spoken_ms }
   if end > @limits.film_length { return false }
+  spec unheld = Cue { start, end: start + spoken_ms, caption }
+  prove keeps_rate(unheld, @limits.pacing)
   @cues.push(Cue { start, end, caption })
+  @unheld = proof_only(@unheld + [unheld])
   if is_rushed { @rushed_count += 1 }
   true
 }
