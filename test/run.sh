@@ -7,6 +7,10 @@ set -eu
 cmp first.srt second.srt
 cmp first.svg second.svg
 
+# People keep a seed in place of a file. These sums are from before there were reading limits.
+[ "$(cksum < first.srt)" = "2894660158 7895463" ]
+[ "$(cksum < first.svg)" = "630605639 41778" ]
+
 # Checks the rules against the default options, reading the file a cue at a time.
 awk -v RS= -F '\n' '
   function ms(stamp, part) {
