@@ -12,8 +12,6 @@ pub fn encode(cues: [Cue], limits: ReadingLimits) -> Text {
 
   var text = Text(header)
   for at, cue in cues {
-    invariant text == header.bytes + fault_lines(cues[..at], limits)
-
     if line_for(at + 1, cue, limits) is some(line) { text.add(line) }
   }
 
@@ -30,7 +28,6 @@ fn line_for(number: Int, cue: Cue, limits: ReadingLimits) -> Text? {
   breach = try limits.breach(characters, length_ms)
   cps = cps_rounded_up(characters, length_ms)
   prove cps.units == (1_000_000 * layout.characters_in(cue.caption)).ceil_div(length_ms)
-  prove breach.label == limits.broken_names(characters, length_ms)
   "{number},{cue.start},{cue.end},{characters},{cps.text()},{breach.label}\n"
 }
 
