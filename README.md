@@ -1,6 +1,6 @@
 # pace
 
-Generates SubRip (.srt) tracks for testing caption retimers, reading-speed checkers and subtitle editors. The words are nonsense, but the timing is like dialogue: the speaking rate and the pauses drift smoothly, quickening in busy scenes and slowing in quiet ones. An SVG chart shows the track's words per second, and its pauses, over time.
+Generates SubRip (.srt) tracks for testing caption retimers, reading-speed checkers and subtitle editors. The words are nonsense, but the timing is like dialogue: the speaking rate and the pauses drift smoothly, quickening in busy scenes and slowing in quiet ones. An SVG chart shows the track's words per second, and its pauses, over time. A track can keep to reading limits, or break them in known places that an answer key lists.
 
 Build it with `stet build`, which writes tmp/main. Then:
 
@@ -8,24 +8,40 @@ Build it with `stet build`, which writes tmp/main. Then:
     tmp/main --seed 7 --length 20m --busy 5m..8m --quiet 12m..15m -o tmp/film.srt --chart tmp/film.svg
     echo lorem ipsum dolor sit amet > tmp/words.txt
     tmp/main --words tmp/words.txt --rate 3..5 --pause 0s..200ms --sentence-pause 250ms..1s --max-chars 32
+    tmp/main --max-cps 17 --min-duration 833ms --fault-every 5 -o tmp/film.srt --key tmp/key.csv
 
 | Option | Default | Meaning |
 |-|-|-|
 | `--seed N` | 1 | The same seed and options give the same files. |
 | `--length TIME` | 10m | The film's length, below 100h, which is all that SubRip's timestamps hold. |
 | `--words FILE` | everyday English | UTF-8 words, separated by spaces or line breaks. None may end in a full stop, a comma or a like mark. Repeat a word to have it drawn more often. |
-| `--rate LOW..HIGH` | 1.8..3.8 | Words per second while a cue is shown, from 0.001 to 1000. |
+| `--rate LOW..HIGH` | 1.8..3.8 | Words per second while a cue is shown, from 0.001 to 1000. A held cue may be slower. |
 | `--pause LOW..HIGH` | 80ms..400ms | The gap between two cues of one sentence. |
 | `--sentence-pause LOW..HIGH` | 600ms..2.4s | The gap after a sentence. Its LOW must be above the HIGH of `--pause`. |
 | `--scene-length TIME` | 2m | About how long the pace takes to drift from busy to quiet. |
 | `--busy FROM..TO`, `--quiet FROM..TO` | none | Puts a busy or quiet scene in a known place. It has its full pace for at least its middle half, however short it is. Both can be repeated. |
 | `--max-chars N` | 42 | The most characters on a line. |
+| `--max-cps N` | no limit | The most characters a second, from 0.001 to 1000, with at most three decimal places. Spaces and punctuation count, but not the line break. |
+| `--min-duration TIME` | no limit | A cue's shortest length, in whole milliseconds, above 0 and below 100h. |
+| `--fault-every N` | no faults | Of the cues that need holding, leaves the Nth, the 2Nth and so on unheld. It needs one of the two limits. |
 | `-o FILE`, `--out FILE` | standard output | Where to save the track. |
-| `--chart FILE` | no chart | Where to save the chart. |
+| `--chart FILE` | no chart | Where to save the chart. With `--max-cps`, it has a third panel, of characters per second. |
+| `--key FILE` | no key | Where to save the list of cues that break a limit. It needs one of the two limits. |
 
 Give one value in place of LOW..HIGH to hold it steady. The exit code is 2 if the options or the word list are refused, and 3 if an output can't be written.
 
 The track is built in memory. The longest film takes under a second and about 25 MB at the default pace, while 10 hours at 1000 words per second take 12 seconds and 1 GB, and the longest film at that pace about 10 GB.
+
+## Reading limits
+A cue's spoken length is the time that its words take at the pace. If that would break `--max-cps` or `--min-duration`, the cue is held for the fewest milliseconds that meet both, and its pause starts after that. A cue that's exactly at a limit meets it. The seed's sentences stay the same, but fewer may fit the film.
+
+So a reading-speed checker with the same limits should pass the track. With `--fault-every`, it should flag just the cues in the key:
+
+    cue,start_ms,end_ms,characters,cps,breaks
+    2,3297,4118,19,23.143,cps+duration
+    4,5834,7211,27,19.608,cps
+
+`cps` is rounded up, and `breaks` is `cps`, `duration` or `cps+duration`. With no faults, the key has only its header.
 
 ## What's proved
 For the cues that are generated, with any seed, and any word list and options that are accepted:
@@ -33,24 +49,29 @@ For the cues that are generated, with any seed, and any word list and options th
 - The gap after a cue that ends in `.`, `?` or `!` is within `--sentence-pause`, and so is the silence that opens the film. Every other gap is within `--pause`, and so is shorter than any gap after a sentence.
 - Only a cue's last word can end in `.`, `?` or `!`, so no sentence ends without its pause. Refusing other scripts' end marks, and a mark inside closing quotes, is only tested.
 - Each cue has one or two lines, and none has more than `--max-chars` characters. No line is empty, starts with a space, or has a line feed, a carriage return or another byte below a space. Keeping out Unicode's other line breaks and spaces, invisible words and `-->` is only tested.
-- Each cue's words per second are within `--rate`, give or take half a millisecond of its length. Counting its words is only tested.
-- The dialogue fills the film. The silence at the end is shorter than the longest sentence pause plus one word at the slowest rate, so only a film that's shorter than that can have no cues. The last cue ends a sentence.
+- At its spoken length, each cue's words per second are within `--rate`, give or take half a millisecond. Counting its words is only tested, and so is that the rate is the pace at the cue's start.
+- Each cue has its spoken length, or else is longer, meets both reading limits, and would break one if it were a millisecond shorter.
+- Without `--fault-every`, no cue breaks a reading limit. With it, the cues that do are just the Nth, the 2Nth and so on of the finished track's cues whose spoken length would.
+- The dialogue fills the film. The silence at the end is shorter than the longest sentence pause plus one word at the slowest rate, or plus the hold for a line of `--max-chars` characters if that's longer. So only a film that's shorter than that can have no cues. The last cue ends a sentence. That the track ends at just the first sentence that doesn't fit as one word is only tested.
 - Generating the cues never loops forever.
 
 Before and after that:
-- The generator's settings have the seed, length, ranges, character limit, scene length and marked scenes that the options gave. Marked scenes keep their moods, and never overlap. What the generator does with the seed and the scenes is only tested, apart from the next point.
+- The generator's settings have the seed, length, ranges, character limit, reading limits, `--fault-every`, scene length and marked scenes that the options gave. Marked scenes keep their moods, and never overlap. What the generator does with the seed and the scenes is only tested, apart from the next point.
 - No easing reaches into any marked scene's middle half, or between there and an end of the film that the scene touches. There, that scene has its full weight, and every other has none. Turning those weights into a rate and pauses in the right thirds of their ranges is only tested.
 - The SubRip text has exactly these lines for each cue: its number, its times, its own lines and an empty one. Each timestamp reads back as the same millisecond.
+- The key's text is its header, and then a line for each cue that breaks a limit and for no other, in order. Each has the cue's number, times and characters, its speed rounded up, and the limits that it breaks.
 - Each point of the chart's rate that counts pauses covers a stretch of at least the time that the chart asks for, unless it's the only point. That the chart asks for 15 seconds or more is only tested.
 
 ## What's only tested
 - Reading the options and the word list, accepting the valid ones, and saving or printing the text. The tests run the whole command, read the file back, and check the rules on it.
 - That a word that ends in a comma or a like mark is refused. The tests try all of Unicode's terminal punctuation.
-- That an output never overwrites the word list or the other output, and the exit codes.
+- That an output never overwrites the word list or another output, the order that they're written in, and the exit codes.
 - That the pace drifts smoothly, at the speed that `--scene-length` sets, and follows the busy and quiet scenes, easing over a sixth of that length, or less near a short scene. The tests try scene lengths from 120 ms to 20 hours, and random arrangements of scenes.
+- That holds leave the sentences, their layout and the marked scenes as they were, and that a pause takes the pace at the end of the hold. The tests compare whole tracks with a slow model.
+- That `--fault-every 1` gives the same track as no limits, and that a run without limits gives the track and the chart that it did before there were any.
 - That sentences vary, use the listed words, and are laid out in even lines.
 - That the same seed and options give the same files. The compiler also checks that generating the cues uses no clock, file or outside randomness.
-- The rest of the chart, including its limit of 1000 points a line, and the dot for a line of one point.
+- The rest of the chart, including its limit of 1000 points a line, the dot for a line of one point, and that no fault is averaged away.
 
 ## What's checked at run time
 The proofs don't rule out a panic. These would stop the tool with one, before it writes the track:
