@@ -3,10 +3,10 @@ import markup
 import ./axis { Tick }
 import ./dialogue { Film }
 import ./measure { Point }
+import ./ranges { Thousandths }
 import ./reading { Cps }
 import ./scenes { Mood }
 import ./track { Cue }
-import ./ranges
 
 const width = 1100
 const plot_left = 64.0
@@ -99,7 +99,7 @@ fn reading_panel(film: Film, cues: [Cue], limit: Cps) -> Panel {
   }
 }
 
-fn float_of(number: ranges.Thousandths) -> F64 { F64(number.units) / 1000.0 }
+fn float_of(number: Thousandths) -> F64 { F64(number.units) / 1000.0 }
 
 // Where a panel's times and values go on the page.
 data Scale { film_length: F64, top_value: F64, top: F64, bottom: F64 }
