@@ -1,30 +1,38 @@
 # Notes
 
+## Open questions
+- May a silence split a sentence? The ticket for `--silent` has a cue wait, but in the middle of a sentence that can leave a gap as long as a sentence's end, against rule 3 and SPEC.md. The ticket doesn't lift that rule, so for now the whole sentence waits in that case. The dialogue can then stop up to a sentence's length before FROM.
+
 ## Rules that must always hold
 1. No two cues overlap.
 2. Every cue ends after it starts, on whole milliseconds, and lies within the film.
 3. The gap after a cue that ends a sentence is at least the sentence pause, and longer than any gap in the middle of a sentence.
 4. No line is longer than the character limit, and no cue has more than two lines.
-5. The pace stays within the ranges that I asked for and drifts without jumps: quicker in busy scenes, slower in quiet ones. A quick change around a very short marked scene isn't a jump. A cue that's held for a reading limit may be slower, and that's the only exception to this rule and to rule 8.
+5. The pace stays within the ranges that I asked for and drifts without jumps: quicker in busy scenes, slower in quiet ones. A quick change around a very short marked scene isn't a jump. A cue that's held for a reading limit may be slower, and a gap in which the dialogue waits for a silence may be longer. Those are the only exceptions to this rule and to rule 8.
 6. The same seed and options give me the same files.
-7. The dialogue goes on until the film has no time for a pause and the next sentence's first word, with any hold that it needs. Its last sentence is finished.
+7. The dialogue goes on until the film has no time for a pause and the next sentence's first word, with any hold that it needs, outside the silences. Its last sentence is finished.
 8. In the middle half of every marked scene, the rate is in the top third of its range if it's busy and the bottom third if it's quiet, and the pauses are in the opposite third, give or take rounding.
 9. The cues that break a given reading limit are exactly those in the key, and without `--fault-every` there are none.
-10. No cue is shorter than its spoken length, or held a millisecond longer than the limits need, and every gap stays within its range.
-11. Without `--max-cps`, `--min-duration`, `--fault-every` and `--key`, a seed's track and chart are byte for byte what they were before those options existed.
+10. No cue is shorter than its spoken length, or held a millisecond longer than the limits need, and every gap stays within its range, unless it's longer because the dialogue waits for a silence. Then it ends exactly where a silence does.
+11. Without `--max-cps`, `--min-duration`, `--fault-every` and `--key`, a seed's track and chart are byte for byte what they were before those options existed. Without `--silent`, every output is byte for byte what it was before that option existed.
+12. No cue is on screen during a silence.
+13. The seed's sentences keep their words and their order, except where the film runs out.
 
 ## Other rules
 - The seed picks which scenes are busy or quiet, except where `--busy` or `--quiet` marks one.
 - The format is SubRip (.srt). It has no time for each word, so "words don't overlap" means that cues don't overlap, and each lasts at least as long as its words take to say.
 - A character is a Unicode code point, so spaces, punctuation and combining accents all count. The break between a cue's lines doesn't count toward its characters per second.
 - Memory has no cap.
-- The film opens with a sentence pause. A film with no time for that and its first word, with any hold, is refused.
+- The film opens with a sentence pause. A film with no time for that and its first word, with any hold, outside the silences, is refused as too short.
 - A sentence ends in `.`, `?` or `!`, and always ends its cue. The comma after a phrase also ends a cue.
 - A phrase that needs several lines has them evened out, and goes on in another cue after two.
-- A sentence that doesn't fit the film, with its holds, loses words from its end until it does, and keeps its end mark. Another may still fit after it. The track ends at the first that doesn't fit even as one word.
+- A sentence that doesn't fit the film, with its holds and waits, loses words from its end until it does, and keeps its end mark. Each shorter form is timed afresh, so it may fit before a silence that the longer one waited for. Another may still fit after it. The track ends at the first that doesn't fit even as one word.
 - Every word takes the same time at a given rate, which gives a cue its spoken length. Without a reading limit, a one-word cue can be very brief.
 - A cue's rate is the pace at its start, and a pause is the pace at the end of the cue before it.
 - A cue that's exactly at a reading limit meets it. One whose spoken length would break a limit is held, for the fewest whole milliseconds that meet both. Its pause starts when the hold ends. Holds don't move marked scenes, or change the seed's sentences or their layout.
+- A cue that would be on screen during a silence, with any hold, waits for the end of the first such silence. It's timed again at the pace there, which also decides whether it's held or is a fault, and it may have to wait again.
+- A cue in the middle of a sentence waits by itself if the gap before it stays below the LOW of `--sentence-pause`. Otherwise its whole sentence waits, and starts at the end of that silence.
+- Silences don't move the drift or the marked scenes, even one that reaches the film's end. Silences that touch or overlap count as one.
 - `--fault-every N` counts the cues whose spoken length would break a limit, and leaves the Nth, the 2Nth and so on at their spoken length. Only cues in the finished track count, so `--fault-every 1` gives the same track as no limits.
 - The key has its header even if there are no faults. Its `cps` is rounded up to three decimal places, and is given even if `--min-duration` is the only limit.
 - `--fault-every` and `--key` are refused without a limit, and nothing is written.
@@ -41,5 +49,6 @@
 - Words are written as given, apart from a sentence's capital. That includes markup: SubRip has no escapes, so a player may take `<i>` as italics.
 - The chart is measured from the cues, holds included, and averaged to at most 1000 points a line. The rate that counts pauses is averaged over 15 seconds or more, or over all of the dialogue if there's less.
 - With `--max-cps`, the chart has a third panel, of characters per second, with the limit as a dashed line. Its points aren't averages: each is the fastest cue in its stretch, at that cue's own time.
+- A silence is a grey band in every panel, through which a marked scene still shows. It's at least a pixel wide. If one is too narrow for its label, the legend has the label. The pauses panel leaves out each gap that overlaps a silence, while the rate that counts pauses counts silences too.
 - A chart line with only one point is a dot, at least 8 pixels across. The dot that's painted first in a panel is larger, so the other can't hide it.
 - An output replaces an existing file, but is refused if it's the word list or another output. That includes a printed track, if it's redirected to a file or a pipe. The track is written first, then the chart, then the key, and each stays if a later one fails or is refused. None is written if the system won't look up the chart's name or the key's.
