@@ -30,6 +30,7 @@ pub fn generate(film: Film, word_list: Str) -> Track uses nothing {
 
 // Adds as much of the sentence as the film has time for, and returns false if that's none of it.
 fn say(edit spoken: Track, take whole: Sentence, pace: Tempo) -> Bool {
+  proved require spoken.is_finished()
   claim spoken.limits == old spoken.limits
   claim if result {
     spoken.is_finished() and spoken.silent_from() > (old spoken).silent_from()

@@ -6,6 +6,8 @@ import ./chart
 import ./dialogue
 import ./key
 import ./options { Options }
+import ./scenes
+import ./silences
 import ./subrip
 import ./vocabulary
 
@@ -25,7 +27,13 @@ fn run(options: Options) {
     refuse_printing_into(options.key, "--key")
   }
 
-  film = options.film() catch e { fail Failure.refused(e.message) }
+  film = options.film() catch e {
+    fail Failure.refused(match e {
+      scenes.Error(fault) => fault.message
+      silences.Error(fault) => fault.message
+    })
+  }
+
   spoken = dialogue.generate(film, word_list) catch e {
     fail Failure.refused(match e {
       :no_words => "the word list has no words"

@@ -768,3 +768,163 @@ test "nothing is written if the key's name can't be looked up" with scenarios {
     expect read_file("film.srt") is none and read_file("pace.svg") is none
   })
 }
+
+test "a silence with none of the film's time is refused, and nothing is written" with scenarios {
+  with_tool(() => {
+    expect run_command("--length 10s --silent 10s..12s")
+      == refusal("a --silent stretch must start before the film ends")
+    expect run_command("--silent 5s") == refusal("a --silent stretch must end after it starts")
+    for value in ["5s..5s", "6s..5s", "10m..11m", "0s...5s", "1s..1.0005s", "0s..100h", "soon"] {
+      run = run_command("--silent 1s..9s --silent {value} -o film.srt --chart pace.svg")
+      expect run.exit_code == 2 and run.stdout == "" and run.stderr.contains("--silent")
+      expect read_file("film.srt") is none and read_file("pace.svg") is none
+    }
+  })
+}
+
+const steady_pace = "--rate 2 --pause 200ms --sentence-pause 1s"
+
+test "a cue that would be on screen during a silence waits for its end" with scenarios {
+  expected = """
+    1
+    00:00:01,000 --> 00:00:03,500
+    Everything find careful yes careful.
+
+    2
+    00:00:15,000 --> 00:00:20,500
+    Us forget we it need believe
+    close had we're because must?
+
+    3
+    00:00:21,500 --> 00:00:28,500
+    I truth can't I'm how while to mother
+    should said them I forget where,
+
+    4
+    00:00:28,700 --> 00:00:29,700
+    isn't go.
+
+
+    """
+
+  expect_track("--length 30s {steady_pace} --silent 6s..15s", expected)
+}
+
+test "the dialogue starts again at the pace where a silence ends" with scenarios {
+  expected = """
+    1
+    00:01:00,000 --> 00:01:02,554
+    Everything find careful yes careful.
+
+    2
+    00:01:04,760 --> 00:01:10,439
+    Us forget we it need believe
+    close had we're because must?
+
+
+    """
+
+  expect_track("--length 72s --silent 0s..1m --quiet 50s..72s", expected)
+}
+
+test "a cue may end just as a silence starts, and start just as one ends" with scenarios {
+  expected = """
+    1
+    00:00:01,000 --> 00:00:03,500
+    Everything find careful yes careful.
+
+    2
+    00:00:04,500 --> 00:00:10,000
+    Us forget we it need believe
+    close had we're because must?
+
+    3
+    00:00:11,001 --> 00:00:14,501
+    I truth can't I'm how while to.
+
+
+    """
+
+  expect_track("--length 15s {steady_pace} --silent 3.5s..4.5s --silent 10s..11.001s", expected)
+}
+
+test "silences may overlap and come in any order, and a cue may wait for several" with scenarios {
+  expected = """
+    1
+    00:00:01,000 --> 00:00:03,500
+    Everything find careful yes careful.
+
+    2
+    00:00:20,000 --> 00:00:25,500
+    Us forget we it need believe
+    close had we're because must?
+
+
+    """
+
+  expect_track(
+    "--length 26s {steady_pace} --silent 14s..20s --silent 7s..10s --silent 4s..8s",
+    expected,
+  )
+}
+
+test "a hold counts toward waiting for a silence, and the key has the times after it"
+    with scenarios {
+  expected = """
+    1
+    00:00:05,000 --> 00:00:06,900
+    Close time time do,
+
+    2
+    00:00:07,000 --> 00:00:11,500
+    yes impossible the just
+    tomorrow I'm must you.
+
+    3
+    00:00:12,500 --> 00:00:15,700
+    Happened stop but but
+    must home can't were?
+
+    4
+    00:00:16,700 --> 00:00:17,600
+    Have you.
+
+    5
+    00:00:18,600 --> 00:00:20,800
+    Kitchen call with who?
+
+
+    """
+
+  with_tool(() => {
+    arguments = "--seed 2 --length 22s --rate 2.5 --pause 100ms --sentence-pause 1s"
+      + " --max-cps 10 --fault-every 3 --key k.csv --silent 2.7s..5s"
+    expect run_command(arguments) == CommandResult { stdout: expected }
+    expect read_file("k.csv") == "{key_header}3,12500,15700,42,13.125,cps\n"
+  })
+}
+
+test "a silence that passes the film's end works like an earlier end" with scenarios {
+  expected = """
+    1
+    00:00:01,000 --> 00:00:03,500
+    Everything find careful yes careful.
+
+    2
+    00:00:04,500 --> 00:00:07,000
+    Us forget we it need?
+
+
+    """
+
+  expect_track("--length 20s {steady_pace} --silent 7.2s..1m", expected)
+}
+
+test "a film that silences leave no room in is too short" with scenarios {
+  with_tool(() => {
+    for silent in ["0s..9.9s", "0s..10s", "0s..99h59m59.999s", "0s..5s --silent 5.1s..9.9s"] {
+      expect run_command("--length 10s --silent {silent}")
+        == refusal("the film is too short for a pause and a word")
+    }
+  })
+}

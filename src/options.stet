@@ -4,6 +4,7 @@ import ./dialogue { Film }
 import ./ranges { Ms, Pacing, RateRange, TimeRange }
 import ./reading { Cps, ReadingLimits }
 import ./scenes { Schedule }
+import ./silences { Silences }
 import ./track { FaultEvery, Limits }
 
 // Generates a SubRip test track whose speaking rate and pauses drift smoothly over a film.
@@ -17,6 +18,7 @@ pub data Options {
   scene_length: Length = 2m,  // about how long the pace takes to drift from busy to quiet
   busy: List<TimeRange>,  // a scene that's meant to feel busy, such as 2m..3m30s
   quiet: List<TimeRange>,  // a scene that's meant to feel quiet
+  silent: List<TimeRange>,  // a stretch with no dialogue, such as 0s..1m30s
   max_chars: MaxChars = 42,  // the most characters on a line
   max_cps: Cps?,  // hold each cue long enough to have at most this many characters a second
   min_duration: Length?,  // hold each cue for at least this long, such as 833ms
@@ -38,6 +40,7 @@ pub Options is cli.Cli {
   sentence_pause as "--sentence-pause LOW..HIGH",
   busy as "--busy FROM..TO",
   quiet as "--quiet FROM..TO",
+  silent as "--silent FROM..TO",
   chart as "--chart FILE",
   key as "--key FILE",
   out as "-o --out FILE"
@@ -48,7 +51,7 @@ pub type MaxChars = Int where it >= 2, "must be at least 2, for a letter and a f
 
 fn is_length(duration: Duration) -> Bool { ranges.whole_ms(duration) is some(ms) and ms > 0 }
 
-// Fails if the scenes don't make a schedule.
+// Fails if the scenes don't make a schedule, or a silence has none of the film's time.
 pub fn Options.film(self) -> Film {
   claim if succeeds {
     result.seed == @seed
@@ -60,6 +63,7 @@ pub fn Options.film(self) -> Film {
       and result.limits.reading.max_cps == @max_cps
       and result.limits.reading.min_duration == @min_duration?.ms()
       and result.limits.fault_every == @fault_every
+      and result.limits.silences.are(@silent)
       and result.limits.pacing
         == Pacing { rate: @rate, pause: @pause, sentence_pause: @sentence_pause }
   }
@@ -76,6 +80,7 @@ pub fn Options.film(self) -> Film {
       pacing,
       reading,
       fault_every: @fault_every,
+      silences: Silences(@silent, @length.ms()),
     },
   }
 }

@@ -2,6 +2,7 @@
 import ./layout { Caption }
 import ./ranges { Ms, Pacing, Rate, TimeRange }
 import ./reading { ReadingLimits }
+import ./silences { Silences }
 import ./tempo { Tempo }
 
 pub data Cue { start: Ms, end: Ms, caption: Caption }
@@ -15,6 +16,7 @@ pub data Limits {
   pacing: Pacing,
   reading: ReadingLimits = ReadingLimits {},
   fault_every: FaultEvery? = none,
+  silences: Silences = silences.no_silences,
 }
 
 pub type Track {
@@ -28,6 +30,8 @@ pub type Track {
     every earlier in 0..later { @cues[earlier].end <= @cues[later].start }
   }
   claim every cue in @cues { cue.start < cue.end <= @limits.film_length }
+  // No cue is on screen during a silence.
+  claim every cue in @cues { @limits.silences.is_clear(cue.start, cue.end) }
   claim every cue in @cues { layout.fits(cue.caption, @limits.max_chars) }
   claim every cue in @unheld { keeps_rate(cue, @limits.pacing) }
   claim @unheld.size == @cues.size
@@ -44,12 +48,10 @@ pub type Track {
   }
   claim @rushed_count == count_rushed(@unheld, @limits.reading)
   // The film opens with a sentence pause.
-  claim if @cues.first() is some(first) {
-    @limits.pacing.sentence_pause.low <= first.start <= @limits.pacing.sentence_pause.high
-  }
+  claim if @cues.first() is some(first) { is_right_gap(true, 0, first.start, @limits) }
   // A sentence can only end where its cue does, so it always gets the pause for one.
   claim every cue in @cues { layout.holds_no_early_end(cue.caption) }
-  claim every at in 1..@cues.size { keeps_pause(@cues[at - 1], @cues[at], @limits.pacing) }
+  claim every at in 1..@cues.size { keeps_pause(@cues[at - 1], @cues[at], @limits) }
 
 // Whether the cue's words per second are in range, give or take half a millisecond of its length.
 spec fn keeps_rate(cue: Cue, pacing: Pacing) -> Bool {
@@ -80,13 +82,17 @@ spec fn is_nth_rushed(unheld: [Cue], at: Int, period: Int, limits: ReadingLimits
   not is_readable(unheld[at], limits) and count_rushed(unheld[..at + 1], limits) % period == 0
 }
 
-spec fn keeps_pause(cue: Cue, next: Cue, pacing: Pacing) -> Bool {
-  gap = next.start - cue.end
-  if cue.ends_sentence() {
-    pacing.sentence_pause.low <= gap <= pacing.sentence_pause.high
-  } else {
-    pacing.pause.low <= gap <= pacing.pause.high
-  }
+spec fn keeps_pause(cue: Cue, next: Cue, limits: Limits) -> Bool {
+  is_right_gap(cue.ends_sentence(), cue.end, next.start, limits)
+}
+
+// Whether the gap is within its range, or else is longer and ends just as a silence does. Even
+// then, one within a sentence is shorter than any sentence pause.
+spec fn is_right_gap(is_after_sentence: Bool, from: Int, to: Int, limits: Limits) -> Bool {
+  pause = if is_after_sentence { limits.pacing.sentence_pause } else { limits.pacing.pause }
+  pause.low <= to - from
+    and (to - from <= pause.high or any span in limits.silences.spans { span.high == to })
+    and (is_after_sentence or to - from < limits.pacing.sentence_pause.low)
 }
 
 // When the last cue ends, or 0 if there are none.
@@ -94,13 +100,25 @@ pub spec fn Track.silent_from(self) -> Int {
   if @cues.last() is some(last) { last.end } else { 0 }
 }
 
-// Whether the time that's left is less than the longest pause and a word. The word is either
-// said at the slowest rate, or held for as long as a whole line would be.
+// Whether, after the longest pause, no stretch that's left outside the silences has time for a
+// word.
 pub spec fn Track.is_full(self) -> Bool {
-  pacing = @limits.pacing
-  after_pause = @limits.film_length - @silent_from() - pacing.sentence_pause.high
-  after_pause * pacing.rate.low.units < 1_000_000
-    or not @limits.reading.allows(@limits.max_chars, after_pause)
+  every start: Int {
+    if start >= @silent_from() + @limits.pacing.sentence_pause.high { is_cramped(start, @limits) }
+  }
+}
+
+// Whether the next silence, or the end of the film, comes too soon after this time for a word.
+spec fn is_cramped(start: Int, limits: Limits) -> Bool {
+  is_short_of_a_word(limits.film_length - start, limits) or any span in limits.silences.spans {
+    start < span.high and is_short_of_a_word(span.low - start, limits)
+  }
+}
+
+// The word is either said at the slowest rate, or held for as long as a whole line would be.
+spec fn is_short_of_a_word(length_ms: Int, limits: Limits) -> Bool {
+  length_ms * limits.pacing.rate.low.units < 1_000_000
+    or not limits.reading.allows(limits.max_chars, length_ms)
 }
 
 // Whether the track doesn't stop in the middle of a sentence.
@@ -132,8 +150,10 @@ pub fn Track.new(limits: Limits) -> Track {
   Track { limits }
 }
 
-// Adds all of the captions, or returns false and adds none if they'd run past the end of the film.
+// Adds all of a sentence's captions, or returns false and adds none if they'd run past the end of
+// the film. A cue that would be on screen during a silence waits for it to end.
 pub fn Track.add_all(edit self, captions: [Caption], tempo: Tempo) -> Bool {
+  proved require @is_finished()
   proved require every caption in captions { layout.fits(caption, @limits.max_chars) }
   proved require every caption in captions { layout.holds_no_early_end(caption) }
   claim @limits == old @limits
@@ -147,28 +167,61 @@ pub fn Track.add_all(edit self, captions: [Caption], tempo: Tempo) -> Bool {
   claim if not result and captions.size == 1 and layout.is_one_word(captions[0]) { @is_full() }
 
   (size_before, rushed_before) = (@cues.size, @rushed_count)
-  for caption in captions {
-    if not @add(caption, tempo) {
-      @cues.truncate(size_before)
-      @unheld = proof_only(@unheld[..size_before])
-      @rushed_count = rushed_before
-      return false
+  var start = @next_start(tempo)
+  while captions.get(@cues.size - size_before) is some(caption) {
+    decreases ranges.max_ms - start
+
+    match @add(caption, start, tempo) {
+      :added => start = @next_start(tempo)
+      :waits_for(silence) => {
+        if @would_split_sentence(silence.high) { @take_back(size_before, rushed_before) }
+        start = silence.high
+      }
+      :out_of_time => {
+        @take_back(size_before, rushed_before)
+        return false
+      }
     }
   }
 
   true
 }
 
-fn Track.add(edit self, caption: Caption, tempo: Tempo) -> Bool {
+// Whether starting the next cue then would leave a gap within a sentence that's long enough to pass
+// for its end.
+fn Track.would_split_sentence(self, start: Ms) -> Bool {
+  @cues.last() is some(last)
+    and not last.ends_sentence()
+    and start - last.end >= @limits.pacing.sentence_pause.low
+}
+
+fn Track.take_back(edit self, size: Size, rushed_count: Size) {
+  proved require size <= @cues.size
+  proved require rushed_count == count_rushed(@unheld[..size], @limits.reading)
+
+  @cues.truncate(size)
+  @unheld = proof_only(@unheld[..size])
+  @rushed_count = rushed_count
+}
+
+type Attempt = added | waits_for(TimeRange) | out_of_time
+
+// Adds a cue at just this time, if there's room for it there.
+fn Track.add(edit self, caption: Caption, time: Int, tempo: Tempo) -> Attempt {
   proved require layout.fits(caption, @limits.max_chars), layout.holds_no_early_end(caption)
+  proved require is_right_gap(
+    @cues.last()?.ends_sentence() else true,
+    @silent_from(),
+    time,
+    @limits,
+  )
   claim @limits == old @limits
   claim (old @cues).is_prefix_of(@cues)
-  claim @cues.size == old @cues.size + if result { 1 } else { 0 }
+  claim @cues.size == old @cues.size + if result is :added { 1 } else { 0 }
   claim (old @unheld).is_prefix_of(@unheld)
-  claim if result { @cues[old @cues.size].caption == caption }
-  claim if not result and layout.is_one_word(caption) { @is_full() }
+  claim if result is :added { @cues[old @cues.size].caption == caption }
 
-  start = Ms.of(@next_start(tempo)) else return false
+  start = Ms.of(time) else return :out_of_time
   rate = @limits.pacing.rate.at(tempo.rate_level(start))
   spoken_ms = speaking_ms(caption.word_count(), rate)
   prove if layout.is_one_word(caption) {
@@ -178,13 +231,14 @@ fn Track.add(edit self, caption: Caption, tempo: Tempo) -> Bool {
   shortest_ms = @limits.reading.shortest_ms(caption)
   is_rushed = spoken_ms < shortest_ms
   end = start + if is_rushed and not @is_fault_due() { shortest_ms } else { spoken_ms }
-  if end > @limits.film_length { return false }
+  if @limits.silences.first_during(start, end) is some(silence) { return :waits_for(silence) }
+  if end > @limits.film_length { return :out_of_time }
   spec unheld = Cue { start, end: start + spoken_ms, caption }
   prove keeps_rate(unheld, @limits.pacing)
   @cues.push(Cue { start, end, caption })
   @unheld = proof_only(@unheld + [unheld])
   if is_rushed { @rushed_count += 1 }
-  true
+  :added
 }
 
 // Whether the next rushed cue is left as a fault, and isn't held.

@@ -14,6 +14,7 @@ fn steady_track(film_length: Ms, rate: Rate = 2) -> Track {
 }
 
 fn Track.say(edit self, lines: [Str]) -> Bool {
+  proved require @is_finished()
   proved require every line in lines {
     layout.fits(Caption { lines: [line] }, @limits.max_chars)
       and layout.holds_no_early_end(Caption { lines: [line] })
@@ -70,4 +71,42 @@ test "the cues of a sentence that's left out don't count toward a fault" {
   expect not track.say(["Well,", "there is no time for this."])
   expect track.say(["Well,", "no."])
   expect track.times() == [(700, 1700), (1800, 2300)]
+}
+
+// Without silences, "Well," is shown from 700 to 1200, and "no." from 1300 to 1800.
+fn well_no(silent: [(Ms, Ms)], film_length: Ms = 60_000) -> List<(Int, Int)> {
+  spans = silent.map(((low, high)) => TimeRange { low, high })
+  limits = Limits { ..steady_track(film_length).limits, silences: Silences(spans, film_length) }
+  var track = Track(limits)
+  _ = track.say(["Well,", "no."])
+  track.times()
+}
+
+test "a silence within a gap changes nothing, even in the middle of a sentence" {
+  expect well_no([(0, 700), (1200, 1300), (1800, 5000)]) == [(700, 1200), (1300, 1800)]
+}
+
+test "a cue waits by itself while its gap stays shorter than a sentence pause" {
+  expect well_no([(each(1200, 1799), 1899)]) == [(700, 1200), (1899, 2399)]
+}
+
+test "the whole sentence waits if the gap would be as long as a sentence pause" {
+  expect well_no([(each(1200, 1799), 1900)]) == [(1900, 2400), (2500, 3000)]
+  expect well_no([(1250, 1400), (1500, 1900)]) == [(1900, 2400), (2500, 3000)]
+}
+
+test "a sentence that has waited may have to wait again" {
+  expect well_no([(1500, 5000), (6099, 9000)]) == [(9000, 9500), (9600, 10_100)]
+}
+
+test "a sentence that waits past the end of the film is left out whole" {
+  expect well_no([(1500, 5000)], film_length: 6100) == [(5000, 5500), (5600, 6100)]
+  expect well_no([(1500, 5000)], film_length: 6099).is_empty()
+}
+
+test "the cues of a sentence that waits count toward a fault only once" {
+  silent = Silences([TimeRange { low: 2000, high: 5000 }], 60_000)
+  var track = Track(Limits { ..faulty_track(60_000).limits, silences: silent })
+  expect track.say(["Well,", "no."])
+  expect track.times() == [(5000, 6000), (6100, 6600)]
 }
