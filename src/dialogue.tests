@@ -1,5 +1,6 @@
 import ./ranges { Ms, Pacing, RateRange, TimeRange }
 import ./reading { ReadingLimits }
+import ./silences { Silences }
 import ./track { Cue }
 
 const minute = 60_000
@@ -130,14 +131,14 @@ test "a zero-width space isn't spoken as a word" {
 
 // A slow model of the timing, which shares only the sentences, their layout and the pace with the
 // code. It times the whole track afresh for each sentence that it tries.
-fn model_cues(film: Film) -> List<Cue> {
+fn model_cues(film: Film, silent: [TimeRange] = []) -> List<Cue> {
   words = Vocabulary.parse(vocabulary.built_in, film.limits.max_chars)
   var rng = random.new(film.seed), kept = List<Caption>(), cues = List<Cue>()
   pace = Tempo(edit rng, film.scene_length, film.schedule)
   var shown = Sentence.draw(edit rng, words)
   loop {
     captions = kept + captions_of(shown, film.limits.max_chars)
-    if model_timing(captions, film.limits, pace) is some(timed) {
+    if model_timing(captions, film.limits, silent, pace) is some(timed) {
       (kept, cues) = (captions, timed)
       shown = Sentence.draw(edit rng, words)
     } else {
@@ -146,11 +147,32 @@ fn model_cues(film: Film) -> List<Cue> {
   }
 }
 
-// Returns none if the captions don't fit the film.
-fn model_timing(captions: [Caption], limits: Limits, pace: Tempo) -> List<Cue>? {
+// Returns none if the captions don't fit the film. Each time that a cue has to wait, it notes the
+// time that it waits for, and starts over.
+fn model_timing(
+  captions: [Caption],
+  limits: Limits,
+  silent: [TimeRange],
+  pace: Tempo,
+) -> List<Cue>? {
+  var waits = Map<Int, Ms>()
+  loop {
+    cues = try model_pass(captions, limits, waits, pace)
+    at = cues.find_where(cue => silent.any(span => overlaps(cue, span))) else {
+      return if cues.all(cue => cue.end <= limits.film_length) { cues } else { none }
+    }
+
+    until = try silent.filter(span => overlaps(cues[at], span)).map(span => span.high).min()
+    opening = (cues[..at].find_last_where(cue => model_ends_sentence(cue.caption)) else -1) + 1
+    is_split = at > opening and until - cues[at - 1].end >= limits.pacing.sentence_pause.low
+    waits[if is_split { opening } else { at }] = until
+  }
+}
+
+fn model_pass(captions: [Caption], limits: Limits, waits: Map<Int, Ms>, pace: Tempo) -> List<Cue>? {
   var cues = List<Cue>(), pause = limits.pacing.sentence_pause, end: Ms = 0, counted = 0
-  for caption in captions {
-    start = try Ms.of(end + pause.at(pace.pause_level(end)))
+  for at, caption in captions {
+    start = try Ms.of(max(end + pause.at(pace.pause_level(end)), waits.get(at) else 0))
     text = caption.lines.join(" ")
     rate = limits.pacing.rate.at(pace.rate_level(start))
     var length = try (F64(1_000_000 * text.words().count()) / F64(rate.units)).round().to_int()
@@ -162,14 +184,24 @@ fn model_timing(captions: [Caption], limits: Limits, pace: Tempo) -> List<Cue>? 
       while model_breaks(limits.reading, characters, length) { length += 1 }
     }
 
-    if start + length > limits.film_length { return none }
-    end = start + length
+    end = try Ms.of(start + length)
     cues.push(Cue { start, end, caption })
-    ends_sentence = text.bytes.last() is some('.' | '?' | '!')
-    pause = if ends_sentence { limits.pacing.sentence_pause } else { limits.pacing.pause }
+    pause = if model_ends_sentence(caption) {
+      limits.pacing.sentence_pause
+    } else {
+      limits.pacing.pause
+    }
   }
 
   cues
+}
+
+fn model_ends_sentence(caption: Caption) -> Bool {
+  caption.lines.join(" ").bytes.last() is some('.' | '?' | '!')
+}
+
+fn overlaps(cue: Cue, span: TimeRange) -> Bool {
+  max(cue.start, span.low) < min(cue.end, span.high)
 }
 
 fn model_breaks(limits: ReadingLimits, characters: Int, length: Int) -> Bool {
@@ -222,4 +254,77 @@ test "with every rushed cue a fault, the track is the same as with no limits" (
   plain = film_of(seed, length)
   expect cues_of(Film { ..plain, limits: Limits { ..plain.limits, reading, fault_every: 1 } })
     == cues_of(plain)
+}
+
+// Some of these are short enough to lie within a gap, and some last for several cues.
+data Hush { tenth_second: Tenths, extra_ms: u8, is_long: Bool }
+type Tenths = Int where 0 <= it < 600
+type Hushes = List<Hush> where it.size <= 8
+
+fn spans_of(hushes: [Hush]) -> List<TimeRange> {
+  hushes.map(hush => {
+    low = 100 * hush.tenth_second
+    TimeRange { low, high: low + 1 + Int(hush.extra_ms) * if hush.is_long { 40 } else { 2 } }
+  })
+}
+
+fn silenced(film: Film, silent: [TimeRange]) -> Film {
+  Film {
+    ..film,
+    limits: Limits { ..film.limits, silences: Silences(silent, film.limits.film_length) },
+  }
+}
+
+test "waits agree with a slow model" (
+  seed: u64,
+  hushes: Hushes,
+  max_chars: Width,
+  min_duration: LikelyDuration?,
+  period: LikelyPeriod?,
+) {
+  plain = film_of(seed, minute, max_chars)
+  reading = ReadingLimits { min_duration }
+  film = Film {
+    ..plain,
+    scene_length: 10_000,
+    schedule: Schedule([TimeRange { low: 8000, high: 20_000 }], [], minute),
+    limits: Limits { ..plain.limits, reading, fault_every: period.map(n => n) },
+  }
+
+  expect cues_of(silenced(film, spans_of(hushes))) == model_cues(film, spans_of(hushes))
+}
+
+test "silences have no cue, change no words, and leave sentence ends the longer pauses" (
+  seed: u64,
+  hushes: Hushes,
+) {
+  film = film_of(seed, 3 * minute)
+  cues = cues_of(silenced(film, spans_of(hushes)))
+  expect not cues.any(cue => spans_of(hushes).any(span => overlaps(cue, span)))
+  for at in 1..cues.size {
+    expect (cues[at].start - cues[at - 1].end >= 500) == model_ends_sentence(cues[at - 1].caption)
+  }
+
+  // No sentence takes half a minute, so the film hasn't run out for these.
+  early = cues.filter(cue => cue.start < 150_000).map(cue => cue.caption)
+  expect early == cues_of(film_of(seed, 5 * minute))[..early.size].map(cue => cue.caption)
+}
+
+test "filling every gap with a silence leaves the track as it was" (seed: u64) {
+  film = film_of(seed, minute)
+  cues = cues_of(film)
+  gaps = List.filled_by(cues.size, at => TimeRange {
+    low: cues.get(at - 1)?.end else 0,
+    high: cues[at].start,
+  })
+
+  expect cues_of(silenced(film, gaps)) == cues
+}
+
+test "a silence that reaches the film's end gives the track of a shorter film" (
+  seed: u64,
+  end: ShortFilm,
+) {
+  silence = TimeRange { low: end, high: each(6 * minute, ranges.max_ms) }
+  expect cues_of(silenced(film_of(seed, 6 * minute), [silence])) == cues_of(film_of(seed, end))
 }
