@@ -49,6 +49,6 @@
 - Words are written as given, apart from a sentence's capital. That includes markup: SubRip has no escapes, so a player may take `<i>` as italics.
 - The chart is measured from the cues, holds included, and averaged to at most 1000 points a line. The rate that counts pauses is averaged over 15 seconds or more, or over all of the dialogue if there's less.
 - With `--max-cps`, the chart has a third panel, of characters per second, with the limit as a dashed line. Its points aren't averages: each is the fastest cue in its stretch, at that cue's own time.
-- A silence is a grey band in every panel, through which a marked scene still shows. It's at least a pixel wide. If one is too narrow for its label, the legend has the label. The pauses panel leaves out each gap that overlaps a silence, while the rate that counts pauses counts silences too.
+- A silence is a grey band in every panel, through which a marked scene still shows. It's at least a pixel wide. If one is too narrow for its label, the legend has the label. The pauses panel leaves out each gap that overlaps a silence, while the rate that counts pauses counts silences too. Each line runs on across a band, to its next point.
 - A chart line with only one point is a dot, at least 8 pixels across. The dot that's painted first in a panel is larger, so the other can't hide it.
 - An output replaces an existing file, but is refused if it's the word list or another output. That includes a printed track, if it's redirected to a file or a pipe. The track is written first, then the chart, then the key, and each stays if a later one fails or is refused. None is written if the system won't look up the chart's name or the key's.

@@ -3,7 +3,7 @@ import markup
 import ./axis { Tick }
 import ./dialogue { Film }
 import ./measure { Point }
-import ./ranges { Thousandths }
+import ./ranges { Thousandths, TimeRange }
 import ./reading { Cps }
 import ./scenes { Mood }
 import ./track { Cue }
@@ -73,8 +73,8 @@ fn rate_panel(film: Film, cues: [Cue]) -> Panel {
 
 fn pause_panel(film: Film, cues: [Cue]) -> Panel {
   window = window_ms(film, most_points)
-  after_sentence = measure.pauses(cues, :after_sentence, window)
-  mid_sentence = measure.pauses(cues, :mid_sentence, window)
+  after_sentence = measure.pauses(cues, :after_sentence, film.limits.silences, window)
+  mid_sentence = measure.pauses(cues, :mid_sentence, film.limits.silences, window)
   Panel {
     title: "Pauses, in seconds",
     top: 420.0,
@@ -108,6 +108,11 @@ fn Scale.x(self, time_ms: F64) -> F64 { tenths(plot_left + plot_width * time_ms 
 
 fn Scale.y(self, value: F64) -> F64 { tenths(@bottom - (@bottom - @top) * value / @top_value) }
 
+// The width of the part of the span that's within the film.
+fn Scale.width(self, span: TimeRange) -> F64 {
+  tenths(@x(min(F64(span.high), @film_length)) - @x(F64(span.low)))
+}
+
 fn tenths(pixels: F64) -> F64 { (pixels * 10.0).round() / 10.0 }
 
 fn draw_panel(panel: Panel, film: Film) -> Html {
@@ -126,6 +131,7 @@ fn draw_panel(panel: Panel, film: Film) -> Html {
   }
 
   bands = film.schedule.scenes.map(scene => draw_scene(scene, scale))
+  silent = draw_silences(film.limits.silences.spans, scale)
   values = ticks.map(tick => draw_value_tick(tick, scale))
   times = axis.time_ticks(film.limits.film_length).map(tick => draw_time_tick(tick, scale))
   lines = List.filled_by(panel.series.size, at => draw_series(panel.series[at], at, scale))
@@ -139,9 +145,11 @@ fn draw_panel(panel: Panel, film: Film) -> Html {
 
   """
     <text x="{plot_left}" y="{panel.top - 12.0}" font-weight="bold">{panel.title}</text>
-    {bands}{values}{times}{lines}{limit}
+    {bands}{silent}{values}{times}{lines}{limit}
     """
 }
+
+const label_width = 34.0  // A narrower band has no room for its label.
 
 table shade(mood: Mood) -> Str {
   :busy  => "#fde6dc"
@@ -150,12 +158,44 @@ table shade(mood: Mood) -> Str {
 
 fn draw_scene(scene: scenes.Scene, scale: Scale) -> Html {
   left = scale.x(F64(scene.span.low))
-  band_width = tenths(scale.x(min(F64(scene.span.high), scale.film_length)) - left)
-  label = if band_width >= 34.0 { scene.mood.name } else { "" }  // A narrower band has no room.
+  band_width = scale.width(scene.span)
+  label = if band_width >= label_width { scene.mood.name } else { "" }
   """
     <rect x="{left}" y="{scale.top}" width="{band_width}" height="{scale.bottom - scale.top}" fill="{shade(scene.mood)}"/>
     <text x="{tenths(left + band_width / 2.0)}" y="{scale.top + 14.0}" text-anchor="middle" font-size="12">{label}</text>
 
+    """
+}
+
+// Draws the bands, and an entry in the legend if any is too narrow for its label.
+fn draw_silences(spans: [TimeRange], scale: Scale) -> Html {
+  bands = spans.map(span => draw_silence(span, scale))
+  if spans.all(span => scale.width(span) >= label_width) { return "{bands}" }
+
+  legend_x = legend_left(2)  // Every panel has two other entries at most.
+  """
+    {bands}{grey_box(legend_x, scale.top - 22.0, 20.0, 12.0)}
+    <text x="{legend_x + 26.0}" y="{scale.top - 12.0}">silent</text>
+
+    """
+}
+
+// The label goes below a marked scene's, since the two may overlap.
+fn draw_silence(span: TimeRange, scale: Scale) -> Html {
+  left = scale.x(F64(span.low))
+  band_width = max(scale.width(span), 1.0)
+  label = if band_width >= label_width { "silent" } else { "" }
+  """
+    {grey_box(left, scale.top, band_width, scale.bottom - scale.top)}
+    <text x="{tenths(left + band_width / 2.0)}" y="{scale.top + 28.0}" text-anchor="middle" font-size="12">{label}</text>
+
+    """
+}
+
+// A marked scene's shade shows through it.
+fn grey_box(left: F64, top: F64, box_width: F64, height: F64) -> Html {
+  """
+    <rect x="{left}" y="{top}" width="{box_width}" height="{height}" fill="#808080" fill-opacity="0.25"/>
     """
 }
 

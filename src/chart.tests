@@ -2,6 +2,7 @@ import ./layout { Caption }
 import ./ranges { Pacing, RateRange, TimeRange }
 import ./reading { ReadingLimits }
 import ./scenes { Schedule }
+import ./silences { Silences }
 import ./track { Limits }
 
 // A film of 10 seconds, so each is 100 pixels wide. The rate axis goes up to 4, and pauses to 2.
@@ -174,4 +175,41 @@ test "one fault among thousands of cues keeps its height, in at most 1000 points
   expect 900 <= line.points.size <= 1000
   expect line.points.count(point => point.ends_with(",630")) == 1
   expect line.points.count(point => point.ends_with(",790")) == line.points.size - 1
+}
+
+fn silenced(film: Film, silent: [(ranges.Ms, ranges.Ms)]) -> Film {
+  spans = silent.map(((low, high)) => TimeRange { low, high })
+  Film { ..film, limits: Limits { ..film.limits, silences: Silences(spans, 10_000) } }
+}
+
+test "silences that overlap are one grey band in every panel, as far as the end of the film" {
+  film = limited(short_film([TimeRange { low: 8000, high: 60_000 }]), ReadingLimits { max_cps: 17 })
+  svg = draw(silenced(film, [(9000, 60_000), (8000, 9500)]), uneven_cues())
+  expect svg.count(`fill="#808080"`) == 3 and svg.count(">silent<") == 3
+  for (top, height) in [(80, 270), (420, 140), (630, 200)] {
+    expect svg.contains(
+      `<rect x="864" ` + "y=\"{top}\" width=\"200\" height=\"{height}\" fill=\"#808080\""
+    )
+
+    // The scene that's under it keeps its own label.
+    for (drop, label) in [(14, "quiet"), (28, "silent")] {
+      expect svg.contains(
+        "x=\"964\" y=\"{top + drop}\" text-anchor=\"middle\" font-size=\"12\">{label}<"
+      )
+    }
+  }
+}
+
+test "the briefest silence can be seen, and is labelled in the legend" {
+  svg = draw(silenced(short_film(), [(3000, 3001), (4000, 4300)]), uneven_cues())
+  expect svg.contains(`<rect x="364" y="80" width="1" height="270" fill="#808080"`)
+  expect svg.contains(`<text x="615" y="68">silent<`)
+    and svg.contains(`<text x="615" y="408">silent<`)
+  expect svg.count(">silent<") == 2
+}
+
+test "a wait for a silence doesn't flatten the pauses" {
+  cues = [cue(0, 500, "A."), cue(1500, 2000, "B."), cue(9000, 9500, "C.")]
+  svg = draw(silenced(short_film(), [(3000, 9000)]), cues)
+  expect svg.contains(`d="M114,490h0" fill="none" stroke="#7a3b8f"`)
 }

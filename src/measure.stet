@@ -1,4 +1,5 @@
-// Measures a track's pace over time. It reads only the cues, so it shows what a tool would be fed.
+// Measures a track's pace over time. It goes by the cues, so it shows what a tool would be fed.
+import ./silences { Silences }
 import ./track { Cue }
 
 pub data Point { time_ms: F64, value: F64 }
@@ -70,11 +71,13 @@ fn stretches(cues: [Cue], film_length: Int, shortest_ms: Int) -> List<Stretch> {
 
 pub type Gap = after_sentence | mid_sentence
 
-// The length of one kind of gap, in seconds.
-pub fn pauses(cues: [Cue], kind: Gap, window_ms: Int) -> List<Point> {
+// The length of one kind of gap, in seconds. Any that overlap a silence would dwarf the rest, and
+// are left out.
+pub fn pauses(cues: [Cue], kind: Gap, silent: Silences, window_ms: Int) -> List<Point> {
   var samples = List<Sample>()
   for at in 1..cues.size {
     cue = cues[at - 1]
+    if silent.first_during(cue.end, cues[at].start) is not none { continue }
     if cue.ends_sentence() == (kind is :after_sentence) {
       samples.push(Sample { time_ms: cue.end, amount: cues[at].start - cue.end, per: 1000 })
     }

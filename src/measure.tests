@@ -1,4 +1,6 @@
 import ./layout { Caption }
+import ./ranges { Ms, TimeRange }
+import ./silences { no_silences }
 
 fn three_cues() -> List<Cue> {
   [
@@ -30,9 +32,18 @@ test "a remainder that's too short is averaged with the stretch before it" {
 }
 
 test "the two kinds of pause are measured apart" {
-  expect pairs(pauses(three_cues(), :mid_sentence, 1)) == [(1000.0, 0.25)]
-  expect pairs(pauses(three_cues(), :after_sentence, 1)) == [(2250.0, 3.0)]
-  expect pauses(three_cues()[..1], :mid_sentence, 1).is_empty()
+  expect pairs(pauses(three_cues(), :mid_sentence, no_silences, 1)) == [(1000.0, 0.25)]
+  expect pairs(pauses(three_cues(), :after_sentence, no_silences, 1)) == [(2250.0, 3.0)]
+  expect pauses(three_cues()[..1], :mid_sentence, no_silences, 1).is_empty()
+}
+
+fn silence(low: Ms, high: Ms) -> Silences { Silences([TimeRange { low, high }], 10_000) }
+
+test "a gap that overlaps a silence isn't measured, even if it's no longer for it" {
+  after = each(silence(2250, 5250), silence(2250, 2251), silence(5249, 5250))
+  expect pauses(three_cues(), :after_sentence, after, 1).is_empty()
+  expect pairs(pauses(three_cues(), :mid_sentence, after, 1)) == [(1000.0, 0.25)]
+  expect pauses(three_cues(), :mid_sentence, silence(1100, 1101), 1).is_empty()
 }
 
 test "the reading speed is that of the fastest cue in each window, at that cue's time" {
