@@ -35,8 +35,14 @@ pub fn Silences.new(given: [TimeRange], film_length: Ms) -> Silences {
   claim succeeds == every span in given { span.low < span.high and span.low < film_length }
   claim if succeeds { result.are(given) }
 
+  sorted = given.sorted_by(span => span.low)
   var spans = List<TimeRange>()
-  for span in given.sorted_by(span => span.low) {
+  for at, span in sorted {
+    invariant every time: Int { covers(spans, time) == covers(sorted[..at], time) }
+    invariant if spans.last() is some(last) {
+      every later in sorted[at..] { last.low <= later.low }
+    }
+
     if span.low == span.high { fail Error.empty }
     if span.low >= film_length { fail Error.after_film }
     if spans.last() is some(last) and span.low <= last.high {

@@ -95,6 +95,10 @@ spec fn is_right_gap(is_after_sentence: Bool, from: Int, to: Int, limits: Limits
     and (is_after_sentence or to - from < limits.pacing.sentence_pause.low)
 }
 
+spec fn Track.may_start(self, time: Int) -> Bool {
+  is_right_gap(@cues.last()?.ends_sentence() else true, @silent_from(), time, @limits)
+}
+
 // When the last cue ends, or 0 if there are none.
 pub spec fn Track.silent_from(self) -> Int {
   if @cues.last() is some(last) { last.end } else { 0 }
@@ -134,6 +138,14 @@ pub proof fn sentence_ends_pause_longer(track: Track, after_end: Size, inside: S
     > track.cues[inside + 1].start - track.cues[inside].end
 }
 
+// No millisecond of a cue is in any of the silences as the user gave them, before they were joined.
+pub proof fn given_silences_are_kept(track: Track, given: [TimeRange], time: Int) {
+  require track.limits.silences.are(given), silences.covers(given, time)
+  claim every cue in track.cues { time < cue.start or time >= cue.end }
+
+  prove silences.covers(track.limits.silences.spans, time)
+}
+
 // This goes by the text, as a tool that reads the track has to.
 pub fn Cue.ends_sentence(self) -> Bool {
   claim result
@@ -169,6 +181,24 @@ pub fn Track.add_all(edit self, captions: [Caption], tempo: Tempo) -> Bool {
   (size_before, rushed_before) = (@cues.size, @rushed_count)
   var start = @next_start(tempo)
   while captions.get(@cues.size - size_before) is some(caption) {
+    invariant @limits == old @limits and @may_start(start)
+    invariant (old @cues).is_prefix_of(@cues) and (old @unheld).is_prefix_of(@unheld)
+    invariant size_before <= @cues.size <= size_before + captions.size
+    invariant every at in size_before..@cues.size {
+      @cues[at].caption == captions[at - size_before]
+    }
+
+    invariant start >= (old self).silent_from() + @limits.pacing.sentence_pause.low
+
+    // A word has only been made to wait past times that had no room for it.
+    invariant if captions.size == 1
+        and layout.is_one_word(captions[0])
+        and @cues.size == size_before {
+      every time in @silent_from() + @limits.pacing.sentence_pause.high..start {
+        is_cramped(time, @limits)
+      }
+    }
+
     decreases ranges.max_ms - start
 
     match @add(caption, start, tempo) {
@@ -198,6 +228,7 @@ fn Track.would_split_sentence(self, start: Ms) -> Bool {
 fn Track.take_back(edit self, size: Size, rushed_count: Size) {
   proved require size <= @cues.size
   proved require rushed_count == count_rushed(@unheld[..size], @limits.reading)
+  claim @limits == old @limits and @cues == (old @cues)[..size] and @unheld == (old @unheld)[..size]
 
   @cues.truncate(size)
   @unheld = proof_only(@unheld[..size])
@@ -209,17 +240,26 @@ type Attempt = added | waits_for(TimeRange) | out_of_time
 // Adds a cue at just this time, if there's room for it there.
 fn Track.add(edit self, caption: Caption, time: Int, tempo: Tempo) -> Attempt {
   proved require layout.fits(caption, @limits.max_chars), layout.holds_no_early_end(caption)
-  proved require is_right_gap(
-    @cues.last()?.ends_sentence() else true,
-    @silent_from(),
-    time,
-    @limits,
-  )
+  proved require @may_start(time)
   claim @limits == old @limits
   claim (old @cues).is_prefix_of(@cues)
   claim @cues.size == old @cues.size + if result is :added { 1 } else { 0 }
   claim (old @unheld).is_prefix_of(@unheld)
-  claim if result is :added { @cues[old @cues.size].caption == caption }
+  claim if result is :added {
+    @cues[old @cues.size].caption == caption and @cues[old @cues.size].start == time
+  }
+
+  claim if result is :waits_for(silence) {
+    @limits.silences.spans.has(silence) and time < silence.high
+  }
+
+  claim if layout.is_one_word(caption) {
+    match result {
+      :added => true
+      :waits_for(silence) => is_short_of_a_word(silence.low - time, @limits)
+      :out_of_time => is_short_of_a_word(@limits.film_length - time, @limits)
+    }
+  }
 
   start = Ms.of(time) else return :out_of_time
   rate = @limits.pacing.rate.at(tempo.rate_level(start))
@@ -248,7 +288,7 @@ fn Track.is_fault_due(self) -> Bool {
 
 // The film opens as if a sentence had just ended.
 fn Track.next_start(self, tempo: Tempo) -> Int {
-  claim result <= @silent_from() + @limits.pacing.sentence_pause.high
+  claim @may_start(result) and result <= @silent_from() + @limits.pacing.sentence_pause.high
 
   pacing = @limits.pacing
   last = @cues.last() else return pacing.sentence_pause.at(tempo.pause_level(0))
