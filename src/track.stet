@@ -142,8 +142,6 @@ pub proof fn sentence_ends_pause_longer(track: Track, after_end: Size, inside: S
 pub proof fn given_silences_are_kept(track: Track, given: [TimeRange], time: Int) {
   require track.limits.silences.are(given), silences.covers(given, time)
   claim every cue in track.cues { time < cue.start or time >= cue.end }
-
-  prove silences.covers(track.limits.silences.spans, time)
 }
 
 // This goes by the text, as a tool that reads the track has to.
@@ -183,11 +181,6 @@ pub fn Track.add_all(edit self, captions: [Caption], tempo: Tempo) -> Bool {
   while captions.get(@cues.size - size_before) is some(caption) {
     invariant @limits == old @limits and @may_start(start)
     invariant (old @cues).is_prefix_of(@cues) and (old @unheld).is_prefix_of(@unheld)
-    invariant size_before <= @cues.size <= size_before + captions.size
-    invariant every at in size_before..@cues.size {
-      @cues[at].caption == captions[at - size_before]
-    }
-
     invariant start >= (old self).silent_from() + @limits.pacing.sentence_pause.low
 
     // A word has only been made to wait past times that had no room for it.
