@@ -1,7 +1,8 @@
 # Notes
 
 ## Open questions
-- May a silence split a sentence? The ticket for `--silent` has a cue wait, but in the middle of a sentence that can leave a gap as long as a sentence's end, against rule 3 and SPEC.md. The ticket doesn't lift that rule, so for now the whole sentence waits in that case. The dialogue can then stop up to a sentence's length before FROM.
+- May a silence split a sentence? The ticket for `--silent` has a cue wait, but in the middle of a sentence that can leave a gap as long as a sentence's end, against rule 3 and SPEC.md. The ticket doesn't lift that rule, so for now the whole sentence waits in that case. The dialogue can then stop up to a sentence's length before FROM, and a long sentence waits through every stretch between silences that's too short for it.
+- Which comes first, if a sentence lost words at the film's end but would fit whole at the quicker pace after a silence? For now it waits and keeps its words, by rule 13, even if that silence lay within a gap of the shortened track. That's the one case in which such a silence changes the track, and it takes a change of pace in the film's last sentences.
 
 ## Rules that must always hold
 1. No two cues overlap.

@@ -928,3 +928,15 @@ test "a film that silences leave no room in is too short" with scenarios {
     }
   })
 }
+
+// With no silence, the film runs out after "We're this?", which ends just where this one starts.
+test "a sentence keeps its words if it fits the film at the pace after a silence" with scenarios {
+  arguments = "--seed 7 --length 2.5s --rate 0.1..10 --pause 0s --sentence-pause 100ms"
+    + " --quiet 0s..1s --busy 1s..9s"
+  with_tool(() => {
+    expect read_cues(run_command(arguments).stdout)[0]
+      == ReadCue { start: 100, end: 1738, lines: ["We're this?"] }
+    expect read_cues(run_command("{arguments} --silent 1738ms..1739ms").stdout)[0]
+      == ReadCue { start: 1739, end: 2114, lines: ["We're this look?"] }
+  })
+}
