@@ -1,6 +1,6 @@
 # pace
 
-Generates SubRip (.srt) tracks for testing caption retimers, reading-speed checkers and subtitle editors. The words are nonsense, but the timing is like dialogue: the speaking rate and the pauses drift smoothly, quickening in busy scenes and slowing in quiet ones. An SVG chart shows the track's words per second, and its pauses, over time. A track can keep to reading limits, or break them in known places that an answer key lists.
+Generates SubRip (.srt) tracks for testing caption retimers, reading-speed checkers and subtitle editors. The words are nonsense, but the timing is like dialogue: the speaking rate and the pauses drift smoothly, quickening in busy scenes and slowing in quiet ones. An SVG chart shows the track's words per second, and its pauses, over time. A track can keep to reading limits, or break them in known places that an answer key lists, and can leave stretches of the film silent.
 
 Build it with `stet build`, which writes tmp/main. Then:
 
@@ -9,6 +9,7 @@ Build it with `stet build`, which writes tmp/main. Then:
     echo lorem ipsum dolor sit amet > tmp/words.txt
     tmp/main --words tmp/words.txt --rate 3..5 --pause 0s..200ms --sentence-pause 250ms..1s --max-chars 32
     tmp/main --max-cps 17 --min-duration 833ms --fault-every 5 -o tmp/film.srt --key tmp/key.csv
+    tmp/main --silent 0s..1m30s --silent 4m..5m --silent 9m..10m
 
 | Option | Default | Meaning |
 |-|-|-|
@@ -20,6 +21,7 @@ Build it with `stet build`, which writes tmp/main. Then:
 | `--sentence-pause LOW..HIGH` | 600ms..2.4s | The gap after a sentence. Its LOW must be above the HIGH of `--pause`. |
 | `--scene-length TIME` | 2m | About how long the pace takes to drift from busy to quiet. |
 | `--busy FROM..TO`, `--quiet FROM..TO` | none | Puts a busy or quiet scene in a known place. It has its full pace for at least its middle half, however short it is. Both can be repeated. |
+| `--silent FROM..TO` | none | Keeps a stretch free of cues. It must end after it starts, and start before the film ends. It can be repeated, in any order, and may overlap other silences and marked scenes. |
 | `--max-chars N` | 42 | The most characters on a line. |
 | `--max-cps N` | no limit | The most characters a second, from 0.001 to 1000, with at most three decimal places. Spaces and punctuation count, but not the line break. |
 | `--min-duration TIME` | no limit | A cue's shortest length, in whole milliseconds, above 0 and below 100h. |
@@ -30,7 +32,7 @@ Build it with `stet build`, which writes tmp/main. Then:
 
 Give one value in place of LOW..HIGH to hold it steady. The exit code is 2 if the options or the word list are refused, and 3 if an output can't be written.
 
-The track is built in memory. The longest film takes under a second and about 25 MB at the default pace, while 10 hours at 1000 words per second take 12 seconds and 1 GB, and the longest film at that pace about 10 GB.
+The track is built in memory. The longest film takes under a second and about 25 MB at the default pace, while 10 hours at 1000 words per second take 12 seconds and 1 GB, and the longest film at that pace about 10 GB. Silences only slow it down if there are thousands, too close together for a sentence: 25,000 that are a second apart take a minute.
 
 ## Reading limits
 A cue's spoken length is the time that its words take at the pace. If that would break `--max-cps` or `--min-duration`, the cue is held for the fewest milliseconds that meet both, and its pause starts after that. A cue that's exactly at a limit meets it. The seed's sentences stay the same, but fewer may fit the film.
@@ -43,20 +45,30 @@ So a reading-speed checker with the same limits should pass the track. With `--f
 
 `cps` is rounded up, and `breaks` is `cps`, `duration` or `cps+duration`. With no faults, the key has only its header.
 
+## Silences
+A cue may end exactly at FROM, or start exactly at TO. One that would be on screen in between, counting any hold, waits, and the dialogue starts again at TO, at the pace there. Nothing is cut unless the film runs out, so a silence that reaches the film's end works like an earlier end. The drift and the marked scenes stay where they are.
+
+A sentence's end always has the longer pause. So if a cue's wait would leave a gap in the middle of a sentence that's as long as the LOW of `--sentence-pause`, the whole sentence waits.
+
+The chart shades silences grey, and its pauses leave out any gap that overlaps one.
+
 ## What's proved
 For the cues that are generated, with any seed, and any word list and options that are accepted:
 - No two cues overlap. Each ends after it starts, on whole milliseconds, within the film.
-- The gap after a cue that ends in `.`, `?` or `!` is within `--sentence-pause`, and so is the silence that opens the film. Every other gap is within `--pause`, and so is shorter than any gap after a sentence.
+- No cue is on screen during any `--silent` stretch.
+- The gap after a cue that ends in `.`, `?` or `!` is within `--sentence-pause`, and so is the one that opens the film. Every other gap is within `--pause`. The exception is a longer gap that ends exactly where a silence does. That a cue only waits when it has to is only tested.
+- Every gap in the middle of a sentence is shorter than any gap after a sentence, with or without silences.
 - Only a cue's last word can end in `.`, `?` or `!`, so no sentence ends without its pause. Refusing other scripts' end marks, and a mark inside closing quotes, is only tested.
 - Each cue has one or two lines, and none has more than `--max-chars` characters. No line is empty, starts with a space, or has a line feed, a carriage return or another byte below a space. Keeping out Unicode's other line breaks and spaces, invisible words and `-->` is only tested.
 - At its spoken length, each cue's words per second are within `--rate`, give or take half a millisecond. Counting its words is only tested, and so is that the rate is the pace at the cue's start.
 - Each cue has its spoken length, or else is longer, meets both reading limits, and would break one if it were a millisecond shorter.
 - Without `--fault-every`, no cue breaks a reading limit. With it, the cues that do are just the Nth, the 2Nth and so on of the finished track's cues whose spoken length would.
-- The dialogue fills the film. The silence at the end is shorter than the longest sentence pause plus one word at the slowest rate, or plus the hold for a line of `--max-chars` characters if that's longer. So only a film that's shorter than that can have no cues. The last cue ends a sentence. That the track ends at just the first sentence that doesn't fit as one word is only tested.
+- The dialogue fills the film. After the last cue and the longest sentence pause, any stretch that's left outside the silences is shorter than one word at the slowest rate, or than the hold for a line of `--max-chars` characters if that's longer. So only a film with no more room than that can have no cues. The last cue ends a sentence. That the track ends at just the first sentence that doesn't fit as one word is only tested.
 - Generating the cues never loops forever.
 
 Before and after that:
 - The generator's settings have the seed, length, ranges, character limit, reading limits, `--fault-every`, scene length and marked scenes that the options gave. Marked scenes keep their moods, and never overlap. What the generator does with the seed and the scenes is only tested, apart from the next point.
+- The generator's silences cover just the times that `--silent` gave. They're refused just if one is empty, or doesn't start before the film ends.
 - No easing reaches into any marked scene's middle half, or between there and an end of the film that the scene touches. There, that scene has its full weight, and every other has none. Turning those weights into a rate and pauses in the right thirds of their ranges is only tested.
 - The SubRip text has exactly these lines for each cue: its number, its times, its own lines and an empty one. Each timestamp reads back as the same millisecond.
 - The key's text is its header, and then a line for each cue that breaks a limit and for no other, in order. Each has the cue's number, times and characters, its speed rounded up, and the limits that it breaks.
@@ -68,10 +80,12 @@ Before and after that:
 - That an output never overwrites the word list or another output, the order that they're written in, and the exit codes.
 - That the pace drifts smoothly, at the speed that `--scene-length` sets, and follows the busy and quiet scenes, easing over a sixth of that length, or less near a short scene. The tests try scene lengths from 120 ms to 20 hours, and random arrangements of scenes.
 - That holds leave the sentences, their layout and the marked scenes as they were, and that a pause takes the pace at the end of the hold. The tests compare whole tracks with a slow model.
+- That silences leave the sentences' words and order, the drift and the marked scenes as they were, which silence a cue waits for, and when its whole sentence does. The same slow model checks those. Other tests check that a silence within a gap changes nothing, apart from the case in NOTES.md, and that one at the end works like an earlier end.
+- That a run without `--silent` gives the track, the chart and the key that it did before that option existed.
 - That `--fault-every 1` gives the same track as no limits, and that a run without limits gives the track and the chart that it did before there were any.
 - That sentences vary, use the listed words, and are laid out in even lines.
 - That the same seed and options give the same files. The compiler also checks that generating the cues uses no clock, file or outside randomness.
-- The rest of the chart, including its limit of 1000 points a line, the dot for a line of one point, and that no fault is averaged away.
+- The rest of the chart, including its limit of 1000 points a line, the dot for a line of one point, the silences, and that no fault is averaged away.
 
 ## What's checked at run time
 The proofs don't rule out a panic. These would stop the tool with one, before it writes the track:
