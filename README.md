@@ -68,7 +68,7 @@ For the cues that are generated, with any seed, and any word list and options th
 
 Before and after that:
 - The generator's settings have the seed, length, ranges, character limit, reading limits, `--fault-every`, scene length and marked scenes that the options gave. Marked scenes keep their moods, and never overlap. What the generator does with the seed and the scenes is only tested, apart from the next point.
-- The generator's silences cover just the times that `--silent` gave. They're refused just if one is empty, or doesn't start before the film ends.
+- The generator's silences cover just the times that `--silent` gave. Once they've been read as times, they're refused just if one is empty, or doesn't start before the film ends.
 - No easing reaches into any marked scene's middle half, or between there and an end of the film that the scene touches. There, that scene has its full weight, and every other has none. Turning those weights into a rate and pauses in the right thirds of their ranges is only tested.
 - The SubRip text has exactly these lines for each cue: its number, its times, its own lines and an empty one. Each timestamp reads back as the same millisecond.
 - The key's text is its header, and then a line for each cue that breaks a limit and for no other, in order. Each has the cue's number, times and characters, its speed rounded up, and the limits that it breaks.
