@@ -56,23 +56,25 @@ The chart shades silences grey, and its pauses leave out any gap that overlaps o
 For the cues that are generated, with any seed, and any word list and options that are accepted:
 - No two cues overlap. Each ends after it starts, on whole milliseconds, within the film.
 - No cue is on screen during any `--silent` stretch.
-- The gap after a cue that ends in `.`, `?` or `!` is within `--sentence-pause`, and so is the one that opens the film. Every other gap is within `--pause`. The exception is a longer gap that ends exactly where a silence does. That a cue only waits when it has to is only tested.
+- The gap after a cue that ends in `.`, `?` or `!` is within `--sentence-pause`, and so is the one that opens the film. Every other gap is within `--pause`. The exception is a longer gap that ends exactly where a silence does.
 - Every gap in the middle of a sentence is shorter than any gap after a sentence, with or without silences.
 - Only a cue's last word can end in `.`, `?` or `!`, so no sentence ends without its pause. Refusing other scripts' end marks, and a mark inside closing quotes, is only tested.
 - Each cue has one or two lines, and none has more than `--max-chars` characters. No line is empty, starts with a space, or has a line feed, a carriage return or another byte below a space. Keeping out Unicode's other line breaks and spaces, invisible words and `-->` is only tested.
 - At its spoken length, each cue's words per second are within `--rate`, give or take half a millisecond. Counting its words is only tested, and so is that the rate is the pace at the cue's start.
 - Each cue has its spoken length, or else is longer, meets both reading limits, and would break one if it were a millisecond shorter.
 - Without `--fault-every`, no cue breaks a reading limit. With it, the cues that do are just the Nth, the 2Nth and so on of the finished track's cues whose spoken length would.
-- The dialogue fills the film. After the last cue and the longest sentence pause, any stretch that's left outside the silences is shorter than one word at the slowest rate, or than the hold for a line of `--max-chars` characters if that's longer. So only a film with no more room than that can have no cues. The last cue ends a sentence. That the track ends at just the first sentence that doesn't fit as one word is only tested.
+- The dialogue goes on until the film runs out, and its last cue ends a sentence. After that cue and the longest sentence pause, no stretch outside the silences has room for another word. Room means the time for one word at the slowest rate, or the hold for a line of `--max-chars` characters if that's longer. A film with that much room after its longest opening pause always has a cue. Which sentence is the last is only tested.
 - Generating the cues never loops forever.
 
-Before and after that:
-- The generator's settings have the seed, length, ranges, character limit, reading limits, `--fault-every`, scene length and marked scenes that the options gave. Marked scenes keep their moods, and never overlap. What the generator does with the seed and the scenes is only tested, apart from the next point.
-- The generator's silences cover just the times that `--silent` gave. Once they've been read as times, they're refused just if one is empty, or doesn't start before the film ends.
-- No easing reaches into any marked scene's middle half, or between there and an end of the film that the scene touches. There, that scene has its full weight, and every other has none. Turning those weights into a rate and pauses in the right thirds of their ranges is only tested.
+The proofs don't say that there's dialogue before a silence, or between two. That a cue only waits when it has to, and that sentences keep their words, is only tested. Silences a few seconds apart can leave minutes with no cue, as REVIEWS.md shows.
+
+These are proved of the steps before and after generating, each taken alone. Handing a step the right values, such as the film's length for refusing a silence, or the reading limits for the key, is only tested unless it's listed here.
+- The generator's settings have the seed, length, ranges, character limit, reading limits, `--fault-every`, scene length and marked scenes that the options gave. Marked scenes keep their moods, and never overlap. What the generator does with the seed and the scenes is only tested, apart from the point below about a scene's middle half.
+- The generator's silences cover just the times that `--silent` gave. A silence whose times can be read is refused only if it's empty or doesn't start before the film ends, and then it always is.
+- In a marked scene's middle half, no easing is under way: that scene has its full weight, and every other has none. The same goes from there to an end of the film that the scene touches. Turning those weights into a rate and pauses in the right thirds of their ranges is only tested.
 - The SubRip text has exactly these lines for each cue: its number, its times, its own lines and an empty one. Each timestamp reads back as the same millisecond.
 - The key's text is its header, and then a line for each cue that breaks a limit and for no other, in order. Each has the cue's number, times and characters, its speed rounded up, and the limits that it breaks.
-- Each point of the chart's rate that counts pauses covers a stretch of at least the time that the chart asks for, unless it's the only point. That the chart asks for 15 seconds or more is only tested.
+- Each point of the chart's "counting pauses" line covers at least a set length of time, unless it's the only point. That this length is 15 seconds or more, and the point's value, are only tested.
 
 ## What's only tested
 - Reading the options and the word list, accepting the valid ones, and saving or printing the text. The tests run the whole command, read the file back, and check the rules on it.
@@ -80,7 +82,7 @@ Before and after that:
 - That an output never overwrites the word list or another output, the order that they're written in, and the exit codes.
 - That the pace drifts smoothly, at the speed that `--scene-length` sets, and follows the busy and quiet scenes, easing over a sixth of that length, or less near a short scene. The tests try scene lengths from 120 ms to 20 hours, and random arrangements of scenes.
 - That holds leave the sentences, their layout and the marked scenes as they were, and that a pause takes the pace at the end of the hold. The tests compare whole tracks with a slow model.
-- That silences leave the sentences' words and order, the drift and the marked scenes as they were, which silence a cue waits for, and when its whole sentence does. The same slow model checks those. Other tests check that a silence within a gap changes nothing, apart from the case in NOTES.md, and that one at the end works like an earlier end.
+- That silences leave the sentences' words and order, the drift and the marked scenes as they were, which silence a cue waits for, and when its whole sentence does. The same slow model checks those. Other tests check that a silence at the end works like an earlier end, and that one within an ordinary gap changes nothing, apart from the case in NOTES.md. One within a wait for another silence can change the track, which is a bug that REVIEWS.md describes.
 - That a run without `--silent` gives the track, the chart and the key that it did before that option existed.
 - That `--fault-every 1` gives the same track as no limits, and that a run without limits gives the track and the chart that it did before there were any.
 - That sentences vary, use the listed words, and are laid out in even lines.
