@@ -1,8 +1,7 @@
 # Notes
 
 ## Open questions
-- May a silence split a sentence? The ticket for `--silent` has a cue wait, but in the middle of a sentence that can leave a gap as long as a sentence's end, against rule 3 and SPEC.md. The ticket doesn't lift that rule, so for now the whole sentence waits in that case. The dialogue can then stop up to a sentence's length before FROM, and a long sentence waits through every stretch between silences that's too short for it.
-- Which comes first, if a sentence lost words at the film's end but would fit whole at the quicker pace after a silence? For now it waits and keeps its words, by rule 13, even if that silence lay within a gap of the shortened track. That's the one case in which such a silence changes the track, and it takes a change of pace in the film's last sentences.
+None.
 
 ## Rules that must always hold
 1. No two cues overlap.
@@ -12,12 +11,12 @@
 5. The pace stays within the ranges that I asked for and drifts without jumps: quicker in busy scenes, slower in quiet ones. A quick change around a very short marked scene isn't a jump. A cue that's held for a reading limit may be slower, and a gap in which the dialogue waits for a silence may be longer. Those are the only exceptions to this rule and to rule 8.
 6. The same seed and options give me the same files.
 7. The dialogue goes on until the film has no time for a pause and the next sentence's first word, with any hold that it needs, outside the silences. Its last sentence is finished.
-8. In the middle half of every marked scene, the rate is in the top third of its range if it's busy and the bottom third if it's quiet, and the pauses are in the opposite third, give or take rounding.
+8. A cue that begins in the middle half of a marked scene has a rate in the top third of its range if the scene is busy, and the bottom third if it's quiet. A pause that begins there is in the opposite third. Both are give or take rounding.
 9. The cues that break a given reading limit are exactly those in the key, and without `--fault-every` there are none.
 10. No cue is shorter than its spoken length, or held a millisecond longer than the limits need, and every gap stays within its range, unless it's longer because the dialogue waits for a silence. Then it ends exactly where a silence does.
 11. Without `--max-cps`, `--min-duration`, `--fault-every` and `--key`, a seed's track and chart are byte for byte what they were before those options existed. Without `--silent`, every output is byte for byte what it was before that option existed.
 12. No cue is on screen during a silence.
-13. The seed's sentences keep their words and their order, except where the film runs out.
+13. The seed's sentences keep their words and their order, except where the film runs out. Keeping a sentence's words comes before leaving the track as it was.
 
 ## Other rules
 - The seed picks which scenes are busy or quiet, except where `--busy` or `--quiet` marks one.

@@ -20,7 +20,7 @@ Build it with `stet build`, which writes tmp/main. Then:
 | `--pause LOW..HIGH` | 80ms..400ms | The gap between two cues of one sentence. |
 | `--sentence-pause LOW..HIGH` | 600ms..2.4s | The gap after a sentence. Its LOW must be above the HIGH of `--pause`. |
 | `--scene-length TIME` | 2m | About how long the pace takes to drift from busy to quiet. |
-| `--busy FROM..TO`, `--quiet FROM..TO` | none | Puts a busy or quiet scene in a known place. It has its full pace for at least its middle half, however short it is. Both can be repeated. |
+| `--busy FROM..TO`, `--quiet FROM..TO` | none | Puts a busy or quiet scene in a known place. The cues and pauses that begin in its middle half have its full pace, so a scene of a few seconds may show none of it. Both can be repeated. |
 | `--silent FROM..TO` | none | Keeps a stretch free of cues. It must end after it starts, and start before the film ends. It can be repeated, in any order, and may overlap other silences and marked scenes. |
 | `--max-chars N` | 42 | The most characters on a line. |
 | `--max-cps N` | no limit | The most characters a second, from 0.001 to 1000, with at most three decimal places. Spaces and punctuation count, but not the line break. |
