@@ -848,16 +848,23 @@ test "a cue may end just as a silence starts, and start just as one ends" with s
   expect_track("--length 15s {steady_pace} --silent 3.5s..4.5s --silent 10s..11.001s", expected)
 }
 
-test "silences may overlap and come in any order, and a cue may wait for several" with scenarios {
+test "silences may overlap and come in any order" with scenarios {
   expected = """
     1
     00:00:01,000 --> 00:00:03,500
     Everything find careful yes careful.
 
     2
-    00:00:20,000 --> 00:00:25,500
-    Us forget we it need believe
-    close had we're because must?
+    00:00:10,000 --> 00:00:14,000
+    Us forget we it need believe close had.
+
+    3
+    00:00:20,000 --> 00:00:21,500
+    We're because must?
+
+    4
+    00:00:22,500 --> 00:00:26,000
+    I truth can't I'm how while to.
 
 
     """
@@ -939,4 +946,207 @@ test "a sentence keeps its words if it fits the film at the pace after a silence
     expect read_cues(run_command("{arguments} --silent 1738ms..1739ms").stdout)[0]
       == ReadCue { start: 1739, end: 2114, lines: ["We're this look?"] }
   })
+}
+
+// A second of silence in every eight.
+fn every_eight_seconds(film_seconds: Int) -> Text {
+  List.filled_by((film_seconds - 1) / 8, at => "--silent {8 * at + 8}s..{8 * at + 9}s").join(" ")
+}
+
+test "the dialogue goes on between close silences" with scenarios {
+  with_tool(() => {
+    cues = read_cues(run_command("--seed 2 {every_eight_seconds(600)}").stdout)
+    expect cues.size == 137
+    for at in 1..cues.size { expect cues[at].start - cues[at - 1].end <= 10_000 }
+  })
+}
+
+test "a sentence that would wait twice is split, with a full stop in place of a comma"
+    with scenarios {
+  expected = """
+    1
+    00:00:01,000 --> 00:00:03,500
+    Everything find careful yes careful.
+
+    2
+    00:00:09,000 --> 00:00:14,500
+    Us forget we it need believe
+    close had we're because must?
+
+    3
+    00:00:17,000 --> 00:00:24,000
+    I truth can't I'm how while to mother
+    should said them I forget where.
+
+    4
+    00:00:25,000 --> 00:00:27,500
+    Isn't go come last don't.
+
+    5
+    00:00:28,500 --> 00:00:32,000
+    Yes good to still so wait road.
+
+
+    """
+
+  expect_track("--length 32s {steady_pace} {every_eight_seconds(32)}", expected)
+}
+
+test "a sentence waits on if no word fits, and its other words may be split again" with scenarios {
+  expected = """
+    1
+    00:00:01,000 --> 00:00:03,500
+    Everything find careful yes careful.
+
+    2
+    00:00:06,000 --> 00:00:08,000
+    Us forget we it.
+
+    3
+    00:00:11,000 --> 00:00:13,000
+    Need believe close had.
+
+    4
+    00:00:15,000 --> 00:00:16,500
+    We're because must?
+
+    5
+    00:00:17,500 --> 00:00:22,000
+    I truth can't I'm how
+    while to mother should.
+
+
+    """
+
+  silent =
+    "--silent 4s..5s --silent 5.4s..6s --silent 8s..9s --silent 9.5s..11s --silent 13.2s..15s"
+  expect_track("--length 22s {steady_pace} {silent}", expected)
+}
+
+test "a split sentence keeps its other commas, at a pace that drifts" with scenarios {
+  expected = """
+    1
+    00:00:01,118 --> 00:00:02,268
+    Close time time do,
+
+    2
+    00:00:02,439 --> 00:00:04,740
+    yes impossible the just
+    tomorrow I'm must you.
+
+    3
+    00:00:09,000 --> 00:00:11,321
+    Happened stop but but
+    must home can't were?
+
+    4
+    00:00:12,438 --> 00:00:13,022
+    Have you.
+
+    5
+    00:00:14,142 --> 00:00:15,314
+    Kitchen call with who?
+
+    6
+    00:00:17,000 --> 00:00:19,066
+    Won't to stranger the understand a that's,
+
+    7
+    00:00:19,240 --> 00:00:20,130
+    so I'm how.
+
+    8
+    00:00:21,264 --> 00:00:22,458
+    Last see will tonight.
+
+    9
+    00:00:25,000 --> 00:00:25,904
+    Well they think,
+
+    10
+    00:00:26,080 --> 00:00:26,987
+    had want isn't.
+
+    11
+    00:00:28,131 --> 00:00:30,259
+    Night we morning me should station hear.
+
+    12
+    00:00:33,000 --> 00:00:35,769
+    Any door last to careful
+    wrong I key impossible,
+
+    13
+    00:00:35,942 --> 00:00:38,731
+    please come please ready good
+    take something if still,
+
+    14
+    00:00:38,902 --> 00:00:39,838
+    this to a.
+
+    15
+    00:00:41,000 --> 00:00:42,255
+    Run truth can the.
+
+    16
+    00:00:43,353 --> 00:00:45,248
+    Should don't happened late see isn't.
+
+
+    """
+
+  expect_track("--seed 2 --length 46s {every_eight_seconds(46)}", expected)
+}
+
+test "holds count toward a split, and only the cues that are kept count toward a fault"
+    with scenarios {
+  expected = """
+    1
+    00:00:03,000 --> 00:00:04,900
+    Close time time do,
+
+    2
+    00:00:05,000 --> 00:00:07,400
+    yes impossible the just.
+
+    3
+    00:00:10,000 --> 00:00:11,600
+    Tomorrow I'm must you.
+
+    4
+    00:00:12,600 --> 00:00:15,800
+    Happened stop but but must home?
+
+
+    """
+
+  with_tool(() => {
+    arguments = "--seed 2 --length 16s --rate 2.5 --pause 100ms --sentence-pause 1s"
+      + " --max-cps 10 --fault-every 3 --key k.csv --silent 2s..3s --silent 8s..10s"
+    expect run_command(arguments) == CommandResult { stdout: expected }
+    expect read_file("k.csv") == "{key_header}3,10000,11600,22,13.750,cps\n"
+  })
+}
+
+test "a sentence that has waited loses words at a silence that reaches the film's end"
+    with scenarios {
+  expected = """
+    1
+    00:00:01,000 --> 00:00:03,500
+    Everything find careful yes careful.
+
+    2
+    00:00:04,500 --> 00:00:10,000
+    Us forget we it need believe
+    close had we're because must?
+
+    3
+    00:00:40,000 --> 00:00:44,000
+    I truth can't I'm how while to mother.
+
+
+    """
+
+  expect_track("--length 60s {steady_pace} --silent 11s..40s --silent 44s..60s", expected)
 }
