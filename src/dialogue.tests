@@ -129,43 +129,108 @@ test "a zero-width space isn't spoken as a word" {
   expect generate(film_of(1, minute), "one \u{200b} two") fails :bad_word(1, "\u{200b}", :invisible)
 }
 
-// A slow model of the timing, which shares only the sentences, their layout and the pace with the
-// code. It times the whole track afresh for each sentence that it tries.
+// A slow model of the timing, which shares only the drawn sentences, the layout of a phrase and the
+// pace with the code. It times the whole track afresh for each sentence that it tries.
+data Model { limits: Limits, silent: List<TimeRange>, pace: Tempo }
+
+// `waits` has the time that a cue waited for, by its place in the track.
+data Script { captions: List<Caption> = [], waits: Map<Int, Ms> = Map(), cues: List<Cue> = [] }
+
 fn model_cues(film: Film, silent: [TimeRange] = []) -> List<Cue> {
-  words = Vocabulary.parse(vocabulary.built_in, film.limits.max_chars)
-  var rng = random.new(film.seed), kept = List<Caption>(), cues = List<Cue>()
+  listed = Vocabulary.parse(vocabulary.built_in, film.limits.max_chars)
+  var rng = random.new(film.seed), script = Script {}, words = List<Text>()
   pace = Tempo(edit rng, film.scene_length, film.schedule)
-  var shown = Sentence.draw(edit rng, words)
+  model = Model { limits: film.limits, silent, pace }
   loop {
-    captions = kept + captions_of(shown, film.limits.max_chars)
-    if model_timing(captions, film.limits, silent, pace) is some(timed) {
-      (kept, cues) = (captions, timed)
-      shown = Sentence.draw(edit rng, words)
+    if words.is_empty() {
+      words = Sentence.draw(edit rng, listed).written().flat_map(each => each)
+    }
+
+    if model.split(script, words) is some((longer, count)) {
+      (script, words) = (longer, copy words[count..])
+      words[0] = words[0][..1].upper_ascii() + words[0][1..]
     } else {
-      shown = shown.shortened() else return cues
+      script = model.with_all_that_fit(script, words) else return script.cues
+      words = []
     }
   }
 }
 
-// Returns none if the captions don't fit the film. Each time that a cue has to wait, it notes the
-// time that it waits for, and starts over.
-fn model_timing(
-  captions: [Caption],
-  limits: Limits,
-  silent: [TimeRange],
-  pace: Tempo,
-) -> List<Cue>? {
-  var waits = Map<Int, Ms>()
+// Returns the script with the sentence's first part, and how many words that has, or none if the
+// sentence isn't split.
+fn Model.split(self, script: Script, words: [Text]) -> (Script, Int)? {
+  opening = script.cues.size
+  starts = @timed(@extended(script, words)).1
+  for at in 1..starts.size {
+    if @is_silent_to_end(starts[at]) { break }
+
+    for count in reverse 1..words.size {
+      var part = @extended(script, model_first_words(words, count, "."))
+      part.waits[opening] = starts[at - 1]
+      if @timed(part, may_move: false).0 is some(timed) { return (timed, count) }
+    }
+  }
+
+  none
+}
+
+fn Model.with_all_that_fit(self, script: Script, words: [Text]) -> Script? {
+  mark = words[words.size - 1].last_bytes(1)
+  for count in reverse 1..=words.size {
+    shown = model_first_words(words, count, mark)
+    if @timed(@extended(script, shown)).0 is some(timed) { return timed }
+  }
+
+  none
+}
+
+fn model_first_words(words: [Text], count: Int, mark: Str) -> List<Text> {
+  var first = copy words[..count]
+  first[count - 1] = first[count - 1].trim_chars(ascii_set(",.?!")) + mark
+  first
+}
+
+fn Model.extended(self, script: Script, words: [Text]) -> Script {
+  var longer = script, phrase = List<Text>()
+  for word in words {
+    phrase.push(word)
+    if word.bytes.last() is some(',' | '.' | '?' | '!') {
+      longer.captions.append(layout.captions(phrase, @limits.max_chars) else panic("they fit"))
+      phrase = []
+    }
+  }
+
+  longer
+}
+
+fn Model.is_silent_to_end(self, time: Int) -> Bool {
+  covering = @silent.filter(span => span.low <= time < span.high)
+  until = covering.map(span => span.high).max() else return time >= @limits.film_length
+  @is_silent_to_end(until)
+}
+
+// Returns the script with its last sentence timed, or none if that doesn't fit, and each time that
+// the sentence's start waited for. Whenever a cue has to wait, it notes the time and starts over.
+fn Model.timed(self, take script: Script, may_move: Bool = true) -> (Script?, List<Ms>) {
+  opening = script.cues.size
+  var waits = script.waits, starts = List<Ms>()
   loop {
-    cues = try model_pass(captions, limits, waits, pace)
-    at = cues.find_where(cue => silent.any(span => overlaps(cue, span))) else {
-      return if cues.all(cue => cue.end <= limits.film_length) { cues } else { none }
+    cues = model_pass(script.captions, @limits, waits, @pace) else return (none, starts)
+    at = cues.find_where(cue => @silent.any(span => overlaps(cue, span))) else {
+      if cues.any(cue => cue.end > @limits.film_length) { return (none, starts) }
+      return (Script { ..script, waits, cues }, starts)
     }
 
-    until = try silent.filter(span => overlaps(cues[at], span)).map(span => span.high).min()
-    opening = (cues[..at].find_last_where(cue => model_ends_sentence(cue.caption)) else -1) + 1
-    is_split = at > opening and until - cues[at - 1].end >= limits.pacing.sentence_pause.low
-    waits[if is_split { opening } else { at }] = until
+    until = @silent.filter(span => overlaps(cues[at], span)).map(span => span.high).min()
+      else panic("one overlaps")
+    if at > opening and until - cues[at - 1].end < @limits.pacing.sentence_pause.low {
+      waits[at] = until
+    } else if may_move {
+      waits[opening] = until
+      starts.push(until)
+    } else {
+      return (none, starts)
+    }
   }
 }
 
@@ -327,4 +392,84 @@ test "a silence that reaches the film's end gives the track of a shorter film" (
 ) {
   silence = TimeRange { low: end, high: each(6 * minute, ranges.max_ms) }
   expect cues_of(silenced(film_of(seed, 6 * minute), [silence])) == cues_of(film_of(seed, end))
+}
+
+// A pattern of free and silent stretches, which repeats to the end of the film. Some free ones are
+// too short for a word, and most are too short for a long sentence.
+data Beat { free_ms: FreeMs, silent_ms: SilentMs }
+type FreeMs = Int where 100 <= it <= 8000
+type SilentMs = Int where 1 <= it <= 3000
+type Beats = List<Beat> where 1 <= it.size <= 4
+
+fn repeated(beats: Beats, film_length: Ms) -> List<TimeRange> {
+  var spans = List<TimeRange>()
+  loop {
+    beat = beats[spans.size % beats.size]
+    low = (spans.last()?.high else 0) + beat.free_ms
+    if low >= film_length { return spans }
+    spans.push(TimeRange { low, high: low + beat.silent_ms })
+  }
+}
+
+test "splits agree with a slow model" (
+  seed: u64,
+  beats: Beats,
+  max_chars: Width,
+  min_duration: LikelyDuration?,
+  period: LikelyPeriod?,
+) {
+  plain = film_of(seed, 30_000, max_chars)
+  reading = ReadingLimits { min_duration }
+  film = Film {
+    ..plain,
+    scene_length: 5000,
+    limits: Limits { ..plain.limits, reading, fault_every: period.map(n => n) },
+  }
+
+  silent = repeated(beats, 30_000).first_items(20)
+  expect cues_of(silenced(film, silent)) == model_cues(film, silent)
+}
+
+// In these films, a word takes 500 ms at most, a sentence under 30 seconds, and a pause 2 seconds.
+// A sentence may run on across a silence that's shorter than 500 ms, the shortest sentence pause.
+test "the dialogue starts again after a silence, wherever there's room for a word" (
+  seed: u64,
+  beats: Beats,
+) {
+  silent = repeated(beats, 2 * minute)
+  cues = cues_of(silenced(film_of(seed, 2 * minute), silent))
+  for at in 1..silent.size {
+    (from, to) = (silent[at - 1].high, silent[at].low)
+    if from - silent[at - 1].low < 500 or to - from < 500 or from > 90_000 { continue }
+
+    spoke_until = cues.last_where(cue => cue.end <= from)?.end else 0
+    expect from <= spoke_until + 2000 or cues.any(cue => cue.start == from)
+  }
+}
+
+fn bare_words(cue: Cue) -> List<Text> {
+  cue.caption.lines.join(" ").words().map(word => word.trim_chars(ascii_set(",.?!")).lower_ascii())
+}
+
+test "however close the silences, no word is lost or moved until the film runs out" (
+  seed: u64,
+  beats: Beats,
+) {
+  silent = repeated(beats, 4 * minute)
+  seeds_words = cues_of(film_of(seed, 8 * minute)).flat_map(cue => bare_words(cue))
+  rooms = List
+    .filled_by(silent.size - 1, at => TimeRange { low: silent[at].high, high: silent[at + 1].low })
+    .filter(room => room.high - room.low >= 500)
+
+  // A sentence has under 30 seconds before it first waits, and as many after.
+  var said = 0
+  for cue in cues_of(silenced(film_of(seed, 4 * minute), silent)) {
+    if rooms.sum(room => if room.low < cue.end { 0 } else { room.high - room.low }) < minute {
+      break
+    }
+
+    words = bare_words(cue)
+    expect words == seeds_words[said..said + words.size]
+    said += words.size
+  }
 }
