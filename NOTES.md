@@ -16,7 +16,7 @@ None.
 10. No cue is shorter than its spoken length, or held a millisecond longer than the limits need, and every gap stays within its range, unless it's longer because the dialogue waits for a silence. Then it ends exactly where a silence does.
 11. Without `--max-cps`, `--min-duration`, `--fault-every` and `--key`, a seed's track and chart are byte for byte what they were before those options existed. Without `--silent`, every output is byte for byte what it was before that option existed.
 12. No cue is on screen during a silence.
-13. The seed's sentences keep their words and their order, except where the film runs out. Keeping a sentence's words comes before leaving the track as it was.
+13. The seed's words keep their order, and none is lost except where the film runs out. Keeping a sentence's words comes before leaving the track as it was.
 
 ## Other rules
 - The seed picks which scenes are busy or quiet, except where `--busy` or `--quiet` marks one.
@@ -26,12 +26,14 @@ None.
 - The film opens with a sentence pause. A film with no time for that and its first word, with any hold, outside the silences, is refused as too short.
 - A sentence ends in `.`, `?` or `!`, and always ends its cue. The comma after a phrase also ends a cue.
 - A phrase that needs several lines has them evened out, and goes on in another cue after two.
-- A sentence that doesn't fit the film, with its holds and waits, loses words from its end until it does, and keeps its end mark. Each shorter form is timed afresh, so it may fit before a silence that the longer one waited for. Another may still fit after it. The track ends at the first that doesn't fit even as one word.
+- A sentence that doesn't fit the film, with its holds and waits, loses words from its end until it does, and keeps its end mark. Each shorter form is timed afresh, so it may fit before a silence that the longer one waited for. It waits as often as it has to, and is never split. Another may still fit after it. The track ends at the first that doesn't fit even as one word.
 - Every word takes the same time at a given rate, which gives a cue its spoken length. Without a reading limit, a one-word cue can be very brief.
 - A cue's rate is the pace at its start, and a pause is the pace at the end of the cue before it.
 - A cue that's exactly at a reading limit meets it. One whose spoken length would break a limit is held, for the fewest whole milliseconds that meet both. Its pause starts when the hold ends. Holds don't move marked scenes, or change the seed's sentences or their layout.
-- A cue that would be on screen during a silence, with any hold, waits for the end of the first such silence. It's timed again at the pace there, which also decides whether it's held or is a fault, and it may have to wait again.
+- A cue that would be on screen during a silence, with any hold, waits for the end of the first such silence. It's timed again at the pace there, which also decides whether it's held or is a fault.
 - A cue in the middle of a sentence waits by itself if the gap before it stays below the LOW of `--sentence-pause`. Otherwise its whole sentence waits, and starts at the end of that silence.
+- A sentence's start has only waited if a silence moved it, so one whose pause happens to end with a silence hasn't. A later cue that waits by itself doesn't split its sentence.
+- Each part of a split sentence is laid out, timed and held as a sentence of its own. A cue of the first part may still wait by itself.
 - Silences don't move the drift or the marked scenes, even one that reaches the film's end. Silences that touch or overlap count as one.
 - `--fault-every N` counts the cues whose spoken length would break a limit, and leaves the Nth, the 2Nth and so on at their spoken length. Only cues in the finished track count, so `--fault-every 1` gives the same track as no limits.
 - The key has its header even if there are no faults. Its `cps` is rounded up to three decimal places, and is given even if `--min-duration` is the only limit.

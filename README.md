@@ -32,7 +32,7 @@ Build it with `stet build`, which writes tmp/main. Then:
 
 Give one value in place of LOW..HIGH to hold it steady. The exit code is 2 if the options or the word list are refused, and 3 if an output can't be written.
 
-The track is built in memory. The longest film takes under a second and about 25 MB at the default pace, while 10 hours at 1000 words per second take 12 seconds and 1 GB, and the longest film at that pace about 10 GB. Silences only slow it down if there are thousands, too close together for a sentence: 25,000 that are a second apart take a minute.
+The track is built in memory. The longest film takes under a second and about 25 MB at the default pace, while 10 hours at 1000 words per second take 12 seconds and 1 GB, and the longest film at that pace about 10 GB. Silences add little: 25,000 that are a second apart take under a second.
 
 ## Reading limits
 A cue's spoken length is the time that its words take at the pace. If that would break `--max-cps` or `--min-duration`, the cue is held for the fewest milliseconds that meet both, and its pause starts after that. A cue that's exactly at a limit meets it. The seed's sentences stay the same, but fewer may fit the film.
@@ -46,9 +46,11 @@ So a reading-speed checker with the same limits should pass the track. With `--f
 `cps` is rounded up, and `breaks` is `cps`, `duration` or `cps+duration`. With no faults, the key has only its header.
 
 ## Silences
-A cue may end exactly at FROM, or start exactly at TO. One that would be on screen in between, counting any hold, waits, and the dialogue starts again at TO, at the pace there. Nothing is cut unless the film runs out, so a silence that reaches the film's end works like an earlier end. The drift and the marked scenes stay where they are.
+A cue may end exactly at FROM, or start exactly at TO. One that would be on screen in between, counting any hold, waits, and the dialogue starts again at TO, at the pace there. No word is lost unless the film runs out, so a silence that reaches the film's end works like an earlier end. The drift and the marked scenes stay where they are.
 
 A sentence's end always has the longer pause. So if a cue's wait would leave a gap in the middle of a sentence that's as long as the LOW of `--sentence-pause`, the whole sentence waits.
+
+A sentence whose start has waited, and would have to wait again, is split. As many of its first words as fit without moving that start become a sentence, with a full stop in place of any comma. The other words become the next sentence, with a capital and the original end mark, and that may wait and be split like any other. If no word fits, the sentence waits on. At the film's end, or a silence that reaches it, a sentence loses words instead.
 
 The chart shades silences grey, and its pauses leave out any gap that overlaps one.
 
@@ -66,11 +68,12 @@ For the cues that are generated, with any seed, and any word list and options th
 - The dialogue goes on until the film runs out, and its last cue ends a sentence. After that cue and the longest sentence pause, no stretch outside the silences has room for another word. Room means the time for one word at the slowest rate, or the hold for a line of `--max-chars` characters if that's longer. A film with that much room after its longest opening pause always has a cue. Which sentence is the last is only tested.
 - Generating the cues never loops forever.
 
-The proofs don't say that there's dialogue before a silence, or between two. That a cue only waits when it has to, and that sentences keep their words, is only tested. Silences a few seconds apart can leave minutes with no cue, as REVIEWS.md shows.
+The proofs don't say that there's dialogue before a silence, or between two. That a cue only waits when it has to, that the dialogue starts again between close silences, and that no word is lost until the film runs out, is only tested.
 
-These are proved of the steps before and after generating, each taken alone. Handing a step the right values, such as the film's length for refusing a silence, or the reading limits for the key, is only tested unless it's listed here.
+These are proved of single steps before, during and after generating, each taken alone. Handing a step the right values, such as the film's length for refusing a silence, or the reading limits for the key, is only tested unless it's listed here.
 - The generator's settings have the seed, length, ranges, character limit, reading limits, `--fault-every`, scene length and marked scenes that the options gave. Marked scenes keep their moods, and never overlap. What the generator does with the seed and the scenes is only tested, apart from the point below about a scene's middle half.
 - The generator's silences cover just the times that `--silent` gave. A silence whose times can be read is refused only if it's empty or doesn't start before the film ends, and then it always is.
+- The two parts of a split sentence have all of its words between them, in order. The first gets a full stop, and the second the original end mark. When and where it's split, and that the second part is said next, are only tested.
 - In a marked scene's middle half, no easing is under way: that scene has its full weight, and every other has none. The same goes from there to an end of the film that the scene touches. Turning those weights into a rate and pauses in the right thirds of their ranges is only tested.
 - The SubRip text has exactly these lines for each cue: its number, its times, its own lines and an empty one. Each timestamp reads back as the same millisecond.
 - The key's text is its header, and then a line for each cue that breaks a limit and for no other, in order. Each has the cue's number, times and characters, its speed rounded up, and the limits that it breaks.
@@ -82,7 +85,7 @@ These are proved of the steps before and after generating, each taken alone. Han
 - That an output never overwrites the word list or another output, the order that they're written in, and the exit codes.
 - That the pace drifts smoothly, at the speed that `--scene-length` sets, and follows the busy and quiet scenes, easing over a sixth of that length, or less near a short scene. The tests try scene lengths from 120 ms to 20 hours, and random arrangements of scenes.
 - That holds leave the sentences, their layout and the marked scenes as they were, and that a pause takes the pace at the end of the hold. The tests compare whole tracks with a slow model.
-- That silences leave the sentences' words and order, the drift and the marked scenes as they were, which silence a cue waits for, and when its whole sentence does. The same slow model checks those. Other tests check that a silence at the end works like an earlier end, and that one within an ordinary gap changes nothing, apart from the case in NOTES.md. One within a wait for another silence can change the track, which is a bug that REVIEWS.md describes.
+- That silences leave the words and their order, the drift and the marked scenes as they were, which silence a cue waits for, when its whole sentence does, and when that's split. The same slow model checks those. Other tests check that a silence at the end works like an earlier end, and that one within an ordinary gap changes nothing, apart from the case in NOTES.md. One within a wait for another silence can change the track, which is a bug that REVIEWS.md describes.
 - That a run without `--silent` gives the track, the chart and the key that it did before that option existed.
 - That `--fault-every 1` gives the same track as no limits, and that a run without limits gives the track and the chart that it did before there were any.
 - That sentences vary, use the listed words, and are laid out in even lines.

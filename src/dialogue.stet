@@ -1,6 +1,7 @@
 // Fills a film with dialogue.
 import random
 import ./layout { Caption }
+import ./ranges
 import ./scenes { Schedule }
 import ./sentence { Sentence }
 import ./tempo { SceneLength, Tempo }
@@ -21,31 +22,104 @@ pub fn generate(film: Film, word_list: Str) -> Track uses nothing {
   vocabulary = Vocabulary.parse(word_list, film.limits.max_chars)
   var rng = random.new(film.seed), spoken = Track(film.limits)
   pace = Tempo(edit rng, film.scene_length, film.schedule)
-  while say(edit spoken, Sentence.draw(edit rng, vocabulary), pace) {
+  var next = Sentence.draw(edit rng, vocabulary)
+  loop {
     decreases film.limits.film_length - spoken.silent_from()
-  }
 
-  spoken
+    next = match say(edit spoken, next, pace) {
+      :said => Sentence.draw(edit rng, vocabulary)
+      :split(rest) => rest
+      :out_of_time => return spoken
+    }
+  }
 }
 
-// Adds as much of the sentence as the film has time for, and returns false if that's none of it.
-fn say(edit spoken: Track, take whole: Sentence, pace: Tempo) -> Bool {
+// `split` holds the words that are still to be said, as a sentence of their own.
+type Outcome = said | split(Sentence) | out_of_time
+
+// A sentence that runs out of film loses words until it fits. The answer is only `out_of_time` if
+// there's no time for any of it.
+fn say(edit spoken: Track, take whole: Sentence, pace: Tempo) -> Outcome {
   proved require spoken.is_finished()
   claim spoken.limits == old spoken.limits
-  claim if result {
-    spoken.is_finished() and spoken.silent_from() > (old spoken).silent_from()
-  } else {
+  claim if result is :out_of_time {
     spoken.cues == old spoken.cues and spoken.is_full()
+  } else {
+    spoken.is_finished() and spoken.silent_from() > (old spoken).silent_from()
   }
 
-  var shown = whole
-  while not spoken.add_all(captions_of(shown, spoken.limits.max_chars), pace) {
+  var shown = whole, may_split = true
+  loop {
     decreases shown.word_count()
 
-    shown = shown.shortened() else return false
+    outcome = say_outside_silences(edit spoken, shown, may_split, pace)
+    if outcome is not :out_of_time { return outcome }
+    shown = shown.shortened() else return :out_of_time
+    may_split = false
+  }
+}
+
+// The sentence's start waits for a silence that's in its way. Rather than wait again, it's split.
+fn say_outside_silences(
+  edit spoken: Track,
+  shown: Sentence,
+  may_split: Bool,
+  pace: Tempo,
+) -> Outcome {
+  proved require spoken.is_finished()
+  claim spoken.limits == old spoken.limits
+  claim if result is :out_of_time {
+    spoken.cues == old spoken.cues and (shown.word_count() != 1 or spoken.is_full())
+  } else {
+    spoken.is_finished() and spoken.silent_from() > (old spoken).silent_from()
   }
 
-  true
+  captions = captions_of(shown, spoken.limits.max_chars)
+  earliest = spoken.next_start(pace)
+  var start = earliest
+  loop {
+    invariant spoken.limits == old spoken.limits and spoken.cues == old spoken.cues
+    invariant spoken.may_start(start)
+
+    // A word has only been made to wait past times that had no room for it.
+    invariant if shown.word_count() == 1 {
+      every time in earliest..start { track.is_cramped(time, spoken.limits) }
+    }
+
+    decreases ranges.max_ms - start
+
+    match spoken.add_all(captions, start, pace) {
+      :added => return :said
+      :out_of_time => return :out_of_time
+      :waits_for(silence) => {
+        if may_split and start > earliest {
+          if say_first_words(edit spoken, shown, start, pace) is some(rest) { return :split(rest) }
+        }
+
+        start = silence.high
+      }
+    }
+  }
+}
+
+// Makes a sentence of as many of the first words as fit at just this time, and returns the others.
+// Returns none if no word fits.
+fn say_first_words(edit spoken: Track, whole: Sentence, start: Int, pace: Tempo) -> Sentence? {
+  proved require spoken.is_finished() and spoken.may_start(start)
+  claim spoken.limits == old spoken.limits
+  claim if result is none {
+    spoken.cues == old spoken.cues
+  } else {
+    spoken.is_finished() and spoken.silent_from() > (old spoken).silent_from()
+  }
+
+  for count in reverse 1..whole.count_words() {
+    (first, rest) = whole.split_after(count)
+    captions = captions_of(first, spoken.limits.max_chars)
+    if spoken.add_all(captions, start, pace) is :added { return rest }
+  }
+
+  none
 }
 
 // Each phrase starts a new cue, so pauses fall at the commas.

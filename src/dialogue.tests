@@ -371,8 +371,15 @@ test "silences have no cue, change no words, and leave sentence ends the longer 
   }
 
   // No sentence takes half a minute, so the film hasn't run out for these.
-  early = cues.filter(cue => cue.start < 150_000).map(cue => cue.caption)
-  expect early == cues_of(film_of(seed, 5 * minute))[..early.size].map(cue => cue.caption)
+  early = cues.filter(cue => cue.start < 150_000)
+  plain = cues_of(film_of(seed, 5 * minute))
+  words = early.flat_map(cue => bare_words(cue))
+  expect words == plain.flat_map(cue => bare_words(cue))[..words.size]
+
+  // It takes two silences to split a sentence.
+  if Silences(spans_of(hushes), minute).spans.size < 2 {
+    expect early.map(cue => cue.caption) == plain[..early.size].map(cue => cue.caption)
+  }
 }
 
 test "filling every gap with a silence leaves the track as it was" (seed: u64) {

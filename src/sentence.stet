@@ -15,6 +15,14 @@ spec fn is_bare_phrase(words: [Text]) -> Bool {
 
 pub spec fn Sentence.word_count(self) -> Int { @phrases.sum(phrase => phrase.size) }
 
+pub fn Sentence.count_words(self) -> Int {
+  claim result == @word_count()
+
+  @phrases.sum(phrase => phrase.size)
+}
+
+spec fn words_in(phrases: [List<Text>]) -> [Text] { phrases.flat_map(phrase => phrase) }
+
 // How often a sentence has 1, 2 or 3 phrases, and a phrase has 1 to 14 words.
 const phrase_count_weights = [62.0, 29.0, 9.0]
 
@@ -64,6 +72,31 @@ pub fn Sentence.shortened(self) -> Sentence? {
   _ = phrases[last].pop()
   if phrases[last].is_empty() { phrases.truncate(last) }
   if phrases.is_empty() { none } else { Sentence { phrases, end_mark: @end_mark } }
+}
+
+// Returns the first `count` words as a sentence with a full stop, and the others as one with this
+// sentence's end mark.
+pub fn Sentence.split_after(self, count: Int) -> (Sentence, Sentence) {
+  proved require 0 < count < @word_count()
+  claim words_in(result.0.phrases) + words_in(result.1.phrases) == words_in(@phrases)
+  claim result.0.word_count() == count
+  claim result.0.end_mark == "." and result.1.end_mark == @end_mark
+
+  var first = List<List<Text>>(), rest = List<List<Text>>(), wanted = count
+  for at, phrase in @phrases {
+    invariant words_in(first) + words_in(rest) == words_in(@phrases[..at])
+    invariant wanted == 0 or rest.is_empty()
+    invariant first.sum(each => each.size) + wanted == count
+    invariant first.sum(each => each.size) + rest.sum(each => each.size)
+      == @phrases[..at].sum(each => each.size)
+
+    cut = min(wanted, phrase.size)
+    if cut > 0 { first.push(copy phrase[..cut]) }
+    if cut < phrase.size { rest.push(copy phrase[cut..]) }
+    wanted -= cut
+  }
+
+  (Sentence { phrases: first, end_mark: "." }, Sentence { phrases: rest, end_mark: @end_mark })
 }
 
 // One character stays one character, even ß, so a word that fitted on a line still does.

@@ -14,6 +14,12 @@ test "a shortened sentence keeps its end mark" {
   expect question().shortened()?.shortened()?.shortened() is none
 }
 
+test "a split sentence's first part has a full stop, and its second a capital and the end mark" {
+  parts = [1, 2].map(count => question().split_after(count))
+  expect parts.map(((first, rest)) => "{first.shown()} {rest.shown()}")
+    == ["Well. Now, why?", "Well now. Why?"]
+}
+
 test "capitals aren't just for ASCII" {
   expect ["été", "да", "ßa", "'tis", "猫"].map(word => capitalized(word))
     == ["Été", "Да", "ßa", "'tis", "猫"]

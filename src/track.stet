@@ -95,7 +95,7 @@ spec fn is_right_gap(is_after_sentence: Bool, from: Int, to: Int, limits: Limits
     and (is_after_sentence or to - from < limits.pacing.sentence_pause.low)
 }
 
-spec fn Track.may_start(self, time: Int) -> Bool {
+pub spec fn Track.may_start(self, time: Int) -> Bool {
   is_right_gap(@cues.last()?.ends_sentence() else true, @silent_from(), time, @limits)
 }
 
@@ -113,7 +113,7 @@ pub spec fn Track.is_full(self) -> Bool {
 }
 
 // Whether the next silence, or the end of the film, comes too soon after this time for a word.
-spec fn is_cramped(start: Int, limits: Limits) -> Bool {
+pub spec fn is_cramped(start: Int, limits: Limits) -> Bool {
   is_short_of_a_word(limits.film_length - start, limits) or any span in limits.silences.spans {
     start < span.high and is_short_of_a_word(span.low - start, limits)
   }
@@ -160,62 +160,62 @@ pub fn Track.new(limits: Limits) -> Track {
   Track { limits }
 }
 
-// Adds all of a sentence's captions, or returns false and adds none if they'd run past the end of
-// the film. A cue that would be on screen during a silence waits for it to end.
-pub fn Track.add_all(edit self, captions: [Caption], tempo: Tempo) -> Bool {
-  proved require @is_finished()
+// `waits_for` has the silence that's in the way, which ends before the film does.
+pub type Attempt = added | waits_for(TimeRange) | out_of_time
+
+// Adds all of a sentence's captions, starting at just this time, or else adds none. A later cue may
+// wait for a silence by itself, unless that gap would pass for the sentence's end.
+pub fn Track.add_all(edit self, captions: [Caption], time: Int, tempo: Tempo) -> Attempt {
+  proved require @is_finished() and @may_start(time)
   proved require every caption in captions { layout.fits(caption, @limits.max_chars) }
   proved require every caption in captions { layout.holds_no_early_end(caption) }
   claim @limits == old @limits
   claim (old @cues).is_prefix_of(@cues)
-  claim @cues.size == old @cues.size + if result { captions.size } else { 0 }
-  claim if result {
+  claim @cues.size == old @cues.size + if result is :added { captions.size } else { 0 }
+  claim if result is :added {
     every at, caption in captions { @cues[old @cues.size + at].caption == caption }
   }
 
-  // One word is only refused when the film has run out.
-  claim if not result and captions.size == 1 and layout.is_one_word(captions[0]) { @is_full() }
+  claim if result is :waits_for(silence) { @may_start(silence.high) and time < silence.high }
+
+  // One word is only refused where there's no room for it.
+  claim if captions.size == 1 and layout.is_one_word(captions[0]) {
+    match result {
+      :added => true
+      :waits_for(silence) => every later in time..silence.high { is_cramped(later, @limits) }
+      :out_of_time => every later: Int {
+        if later >= time { is_cramped(later, @limits) }
+      }
+    }
+  }
 
   (size_before, rushed_before) = (@cues.size, @rushed_count)
-  var start = @next_start(tempo)
+  var start = time
   while captions.get(@cues.size - size_before) is some(caption) {
     invariant @limits == old @limits and @may_start(start)
     invariant (old @cues).is_prefix_of(@cues) and (old @unheld).is_prefix_of(@unheld)
-    invariant start >= (old self).silent_from() + @limits.pacing.sentence_pause.low
-
-    // A word has only been made to wait past times that had no room for it.
-    invariant if captions.size == 1
-        and layout.is_one_word(captions[0])
-        and @cues.size == size_before {
-      every time in @silent_from() + @limits.pacing.sentence_pause.high..start {
-        is_cramped(time, @limits)
-      }
-    }
-
+    invariant start >= time and (@cues.size > size_before or start == time)
     decreases ranges.max_ms - start
 
     match @add(caption, start, tempo) {
       :added => start = @next_start(tempo)
-      :waits_for(silence) => {
-        if @would_split_sentence(silence.high) { @take_back(size_before, rushed_before) }
+      :waits_for(silence) if @cues.size > size_before and @is_short_gap(silence.high) => {
         start = silence.high
       }
-      :out_of_time => {
+      refusal => {
         @take_back(size_before, rushed_before)
-        return false
+        return refusal
       }
     }
   }
 
-  true
+  :added
 }
 
-// Whether starting the next cue then would leave a gap within a sentence that's long enough to pass
-// for its end.
-fn Track.would_split_sentence(self, start: Ms) -> Bool {
-  @cues.last() is some(last)
-    and not last.ends_sentence()
-    and start - last.end >= @limits.pacing.sentence_pause.low
+// Whether starting the next cue then would leave a gap that's too short to pass for a sentence's
+// end.
+fn Track.is_short_gap(self, start: Ms) -> Bool {
+  @cues.last() is some(last) and start - last.end < @limits.pacing.sentence_pause.low
 }
 
 fn Track.take_back(edit self, size: Size, rushed_count: Size) {
@@ -227,8 +227,6 @@ fn Track.take_back(edit self, size: Size, rushed_count: Size) {
   @unheld = proof_only(@unheld[..size])
   @rushed_count = rushed_count
 }
-
-type Attempt = added | waits_for(TimeRange) | out_of_time
 
 // Adds a cue at just this time, if there's room for it there.
 fn Track.add(edit self, caption: Caption, time: Int, tempo: Tempo) -> Attempt {
@@ -250,7 +248,9 @@ fn Track.add(edit self, caption: Caption, time: Int, tempo: Tempo) -> Attempt {
     match result {
       :added => true
       :waits_for(silence) => is_short_of_a_word(silence.low - time, @limits)
-      :out_of_time => is_short_of_a_word(@limits.film_length - time, @limits)
+      :out_of_time => every later: Int {
+        if later >= time { is_cramped(later, @limits) }
+      }
     }
   }
 
@@ -264,7 +264,10 @@ fn Track.add(edit self, caption: Caption, time: Int, tempo: Tempo) -> Attempt {
   shortest_ms = @limits.reading.shortest_ms(caption)
   is_rushed = spoken_ms < shortest_ms
   end = start + if is_rushed and not @is_fault_due() { shortest_ms } else { spoken_ms }
-  if @limits.silences.first_during(start, end) is some(silence) { return :waits_for(silence) }
+  if @limits.silences.first_during(start, end) is some(silence) {
+    return if silence.high < @limits.film_length { :waits_for(silence) } else { :out_of_time }
+  }
+
   if end > @limits.film_length { return :out_of_time }
   spec unheld = Cue { start, end: start + spoken_ms, caption }
   prove keeps_rate(unheld, @limits.pacing)
@@ -280,7 +283,7 @@ fn Track.is_fault_due(self) -> Bool {
 }
 
 // The film opens as if a sentence had just ended.
-fn Track.next_start(self, tempo: Tempo) -> Int {
+pub fn Track.next_start(self, tempo: Tempo) -> Int {
   claim @may_start(result) and result <= @silent_from() + @limits.pacing.sentence_pause.high
 
   pacing = @limits.pacing
