@@ -52,6 +52,8 @@ A sentence's end always has the longer pause. So if a cue's wait would leave a g
 
 A sentence whose start has waited, and would have to wait again, is split. As many of its first words as fit without moving that start become a sentence, with a full stop in place of any comma. The other words become the next sentence, with a capital and the original end mark, and that may wait and be split like any other. If no word fits, the sentence waits on. At the film's end, or a silence that reaches it, a sentence loses words instead.
 
+Adding a silence that lies wholly within a gap leaves the track as it was. That covers every gap but a wait, one in a split sentence, and those where the film runs out. In a wait, for example, it gives the sentence an earlier time to start again.
+
 The chart shades silences grey, and its pauses leave out any gap that overlaps one.
 
 ## What's proved
@@ -85,7 +87,7 @@ These are proved of single steps before, during and after generating, each taken
 - That an output never overwrites the word list or another output, the order that they're written in, and the exit codes.
 - That the pace drifts smoothly, at the speed that `--scene-length` sets, and follows the busy and quiet scenes, easing over a sixth of that length, or less near a short scene. The tests try scene lengths from 120 ms to 20 hours, and random arrangements of scenes.
 - That holds leave the sentences, their layout and the marked scenes as they were, and that a pause takes the pace at the end of the hold. The tests compare whole tracks with a slow model.
-- That silences leave the words and their order, the drift and the marked scenes as they were, which silence a cue waits for, when its whole sentence does, and when that's split. The same slow model checks those. Other tests check that a silence at the end works like an earlier end, and that one within an ordinary gap changes nothing, apart from the case in NOTES.md. One within a wait for another silence can change the track, which is a bug that REVIEWS.md describes.
+- That silences leave the words and their order, the drift and the marked scenes as they were, which silence a cue waits for, when its whole sentence does, and when that's split. The same slow model checks those. Other tests check that a silence at the end works like an earlier end, and that one within a gap changes nothing, apart from the three kinds of gap named above.
 - That a run without `--silent` gives the track, the chart and the key that it did before that option existed.
 - That `--fault-every 1` gives the same track as no limits, and that a run without limits gives the track and the chart that it did before there were any.
 - That sentences vary, use the listed words, and are laid out in even lines.

@@ -480,3 +480,37 @@ test "however close the silences, no word is lost or moved until the film runs o
     said += words.size
   }
 }
+
+test "silences in the gaps change nothing, apart from waits, split sentences and the film's end" (
+  seed: u64,
+  beats: Beats,
+) {
+  film = film_of(seed, 3 * minute)
+  silent = repeated(beats, minute)
+  cues = cues_of(silenced(film, silent))
+  early = cues.filter(cue => cue.start < 2 * minute)
+
+  // Finds the seed's sentence that each cue came from, by counting words.
+  var by_word = List<Int>(), number = 0, said = 0, sources = List<Int>(), split = Set<Int>()
+  for cue in cues_of(film_of(seed, 5 * minute)) {
+    by_word.grow_by(cue.caption.word_count(), number)
+    if cue.ends_sentence() { number += 1 }
+  }
+
+  for cue in early {
+    sources.push(by_word[said])
+    said += cue.caption.word_count()
+    if cue.ends_sentence() and by_word[said] == by_word[said - 1] { split.add(by_word[said]) }
+  }
+
+  var gaps = List<TimeRange>()
+  for at, cue in early {
+    is_wait = silent.any(span => span.high == cue.start)
+    is_in_split = sources.get(at - 1) == sources[at] and split.has(sources[at])
+    if not is_wait and not is_in_split {
+      gaps.push(TimeRange { low: early.get(at - 1)?.end else 0, high: cue.start })
+    }
+  }
+
+  expect cues_of(silenced(film, silent + gaps)) == cues
+}

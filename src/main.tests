@@ -1150,3 +1150,43 @@ test "a sentence that has waited loses words at a silence that reaches the film'
 
   expect_track("--length 60s {steady_pace} --silent 11s..40s --silent 44s..60s", expected)
 }
+
+// With only the later silence, the third cue waits from 10 seconds until 19.5.
+test "a silence within a wait can change the track" with scenarios {
+  expected = """
+    1
+    00:00:01,000 --> 00:00:03,500
+    Everything find careful yes careful.
+
+    2
+    00:00:04,500 --> 00:00:10,000
+    Us forget we it need believe
+    close had we're because must?
+
+    3
+    00:00:12,000 --> 00:00:19,000
+    I truth can't I'm how while to mother
+    should said them I forget where,
+
+    4
+    00:00:19,500 --> 00:00:22,000
+    isn't go come last don't.
+
+    5
+    00:00:23,000 --> 00:00:28,500
+    Yes good to still so wait road
+    happened already would okay,
+
+    6
+    00:00:28,700 --> 00:00:29,700
+    late bring.
+
+
+    """
+
+  arguments = "--length 30s {steady_pace} --silent 19s..19.5s"
+  with_tool(() => {
+    expect read_cues(run_command(arguments).stdout)[2].start == 19_500
+    expect run_command("{arguments} --silent 11s..12s") == CommandResult { stdout: expected }
+  })
+}
