@@ -34,9 +34,13 @@ data DrawnLine { points: List<Text>, round_stroke_width: Int }
 // The lines in the order that they're painted. The rate that counts pauses comes first.
 fn drawn_lines(film_length: ranges.Ms, cues: [Cue], max_cps: Cps? = none) -> List<DrawnLine> {
   limits = Limits { ..short_film().limits, film_length, reading: ReadingLimits { max_cps } }
-  film = Film { ..short_film(), limits }
-  draw(film, cues).lines().filter_map(line => {
-    (path, some(style)) = line.cut_text(`h0" fill="none"`) else return none
+  lines_in(draw(Film { ..short_film(), limits }, cues))
+}
+
+// With a color, it leaves out the other lines.
+fn lines_in(svg: Str, color: Str = "") -> List<DrawnLine> {
+  svg.lines().filter_map(line => {
+    (path, some(style)) = line.cut_text(`h0" fill="none" stroke="` + color) else return none
     expect style.contains(`stroke-linecap="round"`)
     DrawnLine {
       points: (try path.cut_text(`d="M`).1).words().map(point => Text(point)),
@@ -179,7 +183,10 @@ test "one fault among thousands of cues keeps its height, in at most 1000 points
 
 fn silenced(film: Film, silent: [(ranges.Ms, ranges.Ms)]) -> Film {
   spans = silent.map(((low, high)) => TimeRange { low, high })
-  Film { ..film, limits: Limits { ..film.limits, silences: Silences(spans, 10_000) } }
+  Film {
+    ..film,
+    limits: Limits { ..film.limits, silences: Silences(spans, film.limits.film_length) },
+  }
 }
 
 test "silences that overlap are one grey band in every panel, as far as the end of the film" {
@@ -212,4 +219,69 @@ test "a wait for a silence doesn't flatten the pauses" {
   cues = [cue(0, 500, "A."), cue(1500, 2000, "B."), cue(9000, 9500, "C.")]
   svg = draw(silenced(short_film(), [(3000, 9000)]), cues)
   expect svg.contains(`d="M114,490h0" fill="none" stroke="#7a3b8f"`)
+}
+
+fn film_lasting(film_length: ranges.Ms) -> Film {
+  reading = ReadingLimits { max_cps: 10 }
+  Film { ..short_film(), limits: Limits { ..short_film().limits, film_length, reading } }
+}
+
+fn coordinates(point: Str) -> (F64, F64) {
+  (x, some(y)) = point.cut(',') else panic("not a point")
+  (x.to_float() else panic("no x"), y.to_float() else panic("no y"))
+}
+
+// Even cues at a pace of their own, and then a silence that's over two pixels wide.
+data Talk { half_seconds: HalfSeconds, cue_count: CueCount, silent_ms: SilentMs }
+type HalfSeconds = Int where 1 <= it <= 4
+type CueCount = Int where 1 <= it <= 40
+type SilentMs = Int where 2000 <= it <= 60_000
+type Talks = List<Talk> where 1 <= it.size <= 4
+
+// The pace is steady between silences, so a point is only off if it counts something beyond them.
+test "each line has one piece between silences, which shows just the dialogue there" (
+  talks: Talks,
+  opening_ms: SilentMs?,
+  ends_silent: Bool,
+) {
+  var cues = List<Cue>(), spans = List<(ranges.Ms, ranges.Ms)>(), time: Int = opening_ms else 0
+  var silent: List<(ranges.Ms, ranges.Ms)> = if time > 0 { [(0, time)] } else { [] }
+  for talk in talks {
+    length = 500 * talk.half_seconds * talk.cue_count
+    for each in even_cues(length, 500 * talk.half_seconds) {
+      cues.push(Cue { ..each, start: time + each.start, end: time + each.end })
+    }
+
+    spans.push((time, time + length))
+    silent.push((time + length, time + length + talk.silent_ms))
+    time += length + talk.silent_ms
+  }
+
+  if not ends_silent { time = (silent.pop() else panic("there's a talk")).0 }
+  svg = draw(silenced(film_lasting(time), silent), cues)
+
+  // A line needs so many cues to have a point. Its height is for a cue each second, and is then
+  // multiplied by a power of the seconds for each cue.
+  (color, least_cues, bottom, height, power) = each(
+    ("#8fb3d9", 1, 350.0, 67.5, -1),
+    ("#14508f", 1, 350.0, 135.0, -1),
+    ("#c98a1b", 2, 560.0, 35.0, 1),
+    ("#7a3b8f", 3, 560.0, 35.0, 1),
+    ("#1f7a6b", 1, 830.0, 80.0, -1),
+  )
+
+  var pieces = lines_in(svg, color)
+  for at, talk in talks {
+    if talk.cue_count < least_cues { continue }
+
+    expect not pieces.is_empty()
+    piece = pieces.remove(0)
+    expect (piece.round_stroke_width >= 8) == (piece.points.size == 1)
+    for (x, y) in piece.points.map(point => coordinates(point)) {
+      expect F64(spans[at].0) < (x - 64.0) * F64(time) / 1000.0 < F64(spans[at].1)
+      expect (y - (bottom - height * (F64(talk.half_seconds) / 2.0).powi(power))).abs() < 0.1
+    }
+  }
+
+  expect pieces.is_empty()
 }
