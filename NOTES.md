@@ -17,6 +17,7 @@ None.
 11. Without `--max-cps`, `--min-duration`, `--fault-every` and `--key`, a seed's track and chart are byte for byte what they were before those options existed. Without `--silent`, every output is byte for byte what it was before that option existed.
 12. No cue is on screen during a silence.
 13. The seed's words keep their order, and none is lost except where the film runs out. Keeping a sentence's words comes before leaving the track as it was.
+14. No measured line on the chart, and no average, reaches into or across a silence that's two pixels wide or more.
 
 ## Other rules
 - The seed picks which scenes are busy or quiet, except where `--busy` or `--quiet` marks one.
@@ -49,8 +50,8 @@ None.
 - A line of the word list ends at a line feed, a carriage return, or a carriage return and a line feed together.
 - A byte-order mark anywhere in a word list counts as a space, so lists can be joined.
 - Words are written as given, apart from a sentence's capital. That includes markup: SubRip has no escapes, so a player may take `<i>` as italics.
-- The chart is measured from the cues, holds included, and averaged to at most 1000 points a line. The rate that counts pauses is averaged over 15 seconds or more, or over all of the dialogue if there's less.
+- The chart is measured from the cues, holds included, and averaged to at most 1000 points a line. Each piece of the rate that counts pauses runs from its first cue until the next silence that stops it, or the film's end. It's averaged over 15 seconds or more, or over all of that time if there's less.
 - With `--max-cps`, the chart has a third panel, of characters per second, with the limit as a dashed line. Its points aren't averages: each is the fastest cue in its stretch, at that cue's own time.
-- A silence is a grey band in every panel, through which a marked scene still shows. It's at least a pixel wide. If one is too narrow for its label, the legend has the label. The pauses panel leaves out each gap that overlaps a silence, while the rate that counts pauses counts silences too. Each line runs on across a band, to its next point.
-- A chart line with only one point is a dot, at least 8 pixels across. The dot that's painted first in a panel is larger, so the other can't hide it.
+- A silence is a grey band in every panel, through which a marked scene still shows. It's at least a pixel wide. If one is too narrow for its label, the legend has the label. The dashed limit runs on across it.
+- A line's piece with only one point is a dot, at least 8 pixels across, so its edge may overlap a band. The dots that are painted first in a panel are larger, so the others can't hide them.
 - An output replaces an existing file, but is refused if it's the word list or another output. That includes a printed track, if it's redirected to a file or a pipe. The track is written first, then the chart, then the key, and each stays if a later one fails or is refused. None is written if the system won't look up the chart's name or the key's.

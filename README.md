@@ -54,7 +54,7 @@ A sentence whose start has waited, and would have to wait again, is split. As ma
 
 Adding a silence that lies wholly within a gap leaves the track as it was. That covers every gap but a wait, one in a split sentence, and those where the film runs out. In a wait, for example, it gives the sentence an earlier time to start again.
 
-The chart shades silences grey, and its pauses leave out any gap that overlaps one.
+The chart shades silences grey, and its pauses leave out any gap that overlaps one. Each measured line stops before a silence and starts again after it, and a piece with one point is a dot. No average reaches across a silence or counts its time. The exception is a silence under two pixels wide, which is a 500th of the film, or 1.2 seconds in 10 minutes. The lines run on across that, and "counting pauses" counts its time.
 
 ## What's proved
 For the cues that are generated, with any seed, and any word list and options that are accepted:
@@ -79,7 +79,7 @@ These are proved of single steps before, during and after generating, each taken
 - In a marked scene's middle half, no easing is under way: that scene has its full weight, and every other has none. The same goes from there to an end of the film that the scene touches. Turning those weights into a rate and pauses in the right thirds of their ranges is only tested.
 - The SubRip text has exactly these lines for each cue: its number, its times, its own lines and an empty one. Each timestamp reads back as the same millisecond.
 - The key's text is its header, and then a line for each cue that breaks a limit and for no other, in order. Each has the cue's number, times and characters, its speed rounded up, and the limits that it breaks.
-- Each point of the chart's "counting pauses" line covers at least a set length of time, unless it's the only point. That this length is 15 seconds or more, and the point's value, are only tested.
+- Each point of the chart's "counting pauses" line covers at least a set length of time, unless it's the only point in its piece. That this length is 15 seconds or more, and the point's value, are only tested.
 
 ## What's only tested
 - Reading the options and the word list, accepting the valid ones, and saving or printing the text. The tests run the whole command, read the file back, and check the rules on it.
@@ -92,7 +92,7 @@ These are proved of single steps before, during and after generating, each taken
 - That `--fault-every 1` gives the same track as no limits, and that a run without limits gives the track and the chart that it did before there were any.
 - That sentences vary, use the listed words, and are laid out in even lines.
 - That the same seed and options give the same files. The compiler also checks that generating the cues uses no clock, file or outside randomness.
-- The rest of the chart, including its limit of 1000 points a line, the dot for a line of one point, the silences, and that no fault is averaged away.
+- The rest of the chart, including its limit of 1000 points a line, the dot for a piece of one point, that lines and averages stop at silences, and that no fault is averaged away.
 
 ## What's checked at run time
 The proofs don't rule out a panic. These would stop the tool with one, before it writes the track:

@@ -2,7 +2,7 @@
 import markup
 import ./axis { Tick }
 import ./dialogue { Film }
-import ./measure { Point }
+import ./measure { Passage, Point }
 import ./ranges { Thousandths, TimeRange }
 import ./reading { Cps }
 import ./scenes { Mood }
@@ -10,7 +10,8 @@ import ./track { Cue }
 
 const width = 1100
 const plot_left = 64.0
-const plot_width = 1000.0
+const plot_pixels = 1000
+const plot_width = F64(plot_pixels)
 const bottom_margin = 40.0
 
 // How many points a line has at most, however long the film is.
@@ -20,7 +21,12 @@ const most_points = 1000
 const most_overall_points = 150
 const shortest_overall_window_ms = 15_000
 
-data Series { name: Text, color: Text, points: List<Point> }
+// A line stops at a silence that's at least this many pixels wide. No window of time reaches across
+// so wide a silence, so stopping there doesn't take a line past `most_points`.
+const narrowest_break = 2
+
+// A line has a piece for each passage, which is empty if there's nothing to measure there.
+data Series { name: Text, color: Text, pieces: List<List<Point>> }
 
 // `highest` is the top of the range that was asked for, which the axis shows even if it's unused.
 data Panel {
@@ -36,8 +42,12 @@ pub fn draw(film: Film, cues: [Cue]) -> Text {
   words = cues.sum(cue => cue.caption.word_count())
   summary =
     "Seed {film.seed}: {words.with_noun("word", "words")} in {cues.size.with_noun("cue", "cues")}"
-  var panels: List<Panel> = [rate_panel(film, cues), pause_panel(film, cues)]
-  if film.limits.reading.max_cps is some(limit) { panels.push(reading_panel(film, cues, limit)) }
+  passages = passages_of(film, cues)
+  var panels: List<Panel> = [rate_panel(film, passages), pause_panel(film, passages)]
+  if film.limits.reading.max_cps is some(limit) {
+    panels.push(reading_panel(film, passages, limit))
+  }
+
   lowest = panels[panels.size - 1]
   height = lowest.top + lowest.height + bottom_margin
   svg: Html = """
@@ -53,48 +63,55 @@ pub fn draw(film: Film, cues: [Cue]) -> Text {
   svg.xml()
 }
 
+fn passages_of(film: Film, cues: [Cue]) -> List<Passage> {
+  film_length = film.limits.film_length
+  breaks = film.limits.silences.at_least((narrowest_break * film_length).ceil_div(plot_pixels))
+  measure.passages(cues, breaks, film_length)
+}
+
 fn window_ms(film: Film, point_count: Int) -> Int { film.limits.film_length / point_count + 1 }
 
-fn rate_panel(film: Film, cues: [Cue]) -> Panel {
-  speaking = measure.speaking_rate(cues, window_ms(film, most_points))
+fn rate_panel(film: Film, passages: [Passage]) -> Panel {
+  speaking = passages.map(each => measure.speaking_rate(each.cues, window_ms(film, most_points)))
   overall_window = max(window_ms(film, most_overall_points), shortest_overall_window_ms)
-  overall = measure.overall_rate(cues, film.limits.film_length, overall_window)
+  overall = passages.map(each => measure.overall_rate(each.cues, each.end, overall_window))
   Panel {
     title: "Words per second",
     top: 80.0,
     height: 270.0,
     highest: float_of(film.limits.pacing.rate.high),
     series: [
-      Series { name: "counting pauses", color: "#8fb3d9", points: overall },
-      Series { name: "while speaking", color: "#14508f", points: speaking },
+      Series { name: "counting pauses", color: "#8fb3d9", pieces: overall },
+      Series { name: "while speaking", color: "#14508f", pieces: speaking },
     ],
   }
 }
 
-fn pause_panel(film: Film, cues: [Cue]) -> Panel {
+fn pause_panel(film: Film, passages: [Passage]) -> Panel {
   window = window_ms(film, most_points)
-  after_sentence = measure.pauses(cues, :after_sentence, film.limits.silences, window)
-  mid_sentence = measure.pauses(cues, :mid_sentence, film.limits.silences, window)
+  silent = film.limits.silences
+  after_sentence = passages.map(each => measure.pauses(each.cues, :after_sentence, silent, window))
+  mid_sentence = passages.map(each => measure.pauses(each.cues, :mid_sentence, silent, window))
   Panel {
     title: "Pauses, in seconds",
     top: 420.0,
     height: 140.0,
     highest: F64(film.limits.pacing.sentence_pause.high) / 1000.0,
     series: [
-      Series { name: "within a sentence", color: "#c98a1b", points: mid_sentence },
-      Series { name: "after a sentence", color: "#7a3b8f", points: after_sentence },
+      Series { name: "within a sentence", color: "#c98a1b", pieces: mid_sentence },
+      Series { name: "after a sentence", color: "#7a3b8f", pieces: after_sentence },
     ],
   }
 }
 
-fn reading_panel(film: Film, cues: [Cue], limit: Cps) -> Panel {
-  peaks = measure.peak_reading_speed(cues, window_ms(film, most_points))
+fn reading_panel(film: Film, passages: [Passage], limit: Cps) -> Panel {
+  peaks = passages.map(each => measure.peak_reading_speed(each.cues, window_ms(film, most_points)))
   Panel {
     title: "Characters per second",
     top: 630.0,
     height: 200.0,
     highest: float_of(limit),
-    series: [Series { name: "fastest cue", color: "#1f7a6b", points: peaks }],
+    series: [Series { name: "fastest cue", color: "#1f7a6b", pieces: peaks }],
     limit,
   }
 }
@@ -119,7 +136,9 @@ fn draw_panel(panel: Panel, film: Film) -> Html {
   // Rounding a very short cue to whole milliseconds can take its rate above the range.
   var highest = panel.highest
   for series in panel.series {
-    for point in series.points { highest = max(highest, point.value) }
+    for piece in series.pieces {
+      for point in piece { highest = max(highest, point.value) }
+    }
   }
 
   ticks = axis.value_ticks(highest)
@@ -222,18 +241,26 @@ fn legend_left(place: Int) -> F64 { plot_left + plot_width - 145.0 - 165.0 * F64
 
 // Draws the line and its entry in the legend.
 fn draw_series(series: Series, place: Int, scale: Scale) -> Html {
-  if series.points.is_empty() { return "" }
-  points = series.points.map(point => "{scale.x(point.time_ms)},{scale.y(point.value)}").join(" ")
+  if series.pieces.all(piece => piece.is_empty()) { return "" }
   legend_x = legend_left(place)
 
-  // The segment of no length, h0, makes a single point show as a dot as wide as the stroke. A
-  // panel's second line is painted over its first, so the first has the larger dot.
+  // A panel's second line is painted over its first, so the first has the larger dots.
   dot_width = if place == 0 { 12 } else { 8 }
-  stroke_width = if series.points.size == 1 { dot_width } else { 2 }
+  pieces = series.pieces.map(piece => draw_piece(piece, series.color, dot_width, scale))
   """
-    <path d="M{points}h0" fill="none" stroke="{series.color}" stroke-width="{stroke_width}" stroke-linejoin="round" stroke-linecap="round"/>
-    <path d="M{legend_x} {scale.top - 16.0}h20" stroke="{series.color}" stroke-width="3"/>
+    {pieces}<path d="M{legend_x} {scale.top - 16.0}h20" stroke="{series.color}" stroke-width="3"/>
     <text x="{legend_x + 26.0}" y="{scale.top - 12.0}">{series.name}</text>
+
+    """
+}
+
+// The segment of no length, h0, makes a single point show as a dot as wide as the stroke.
+fn draw_piece(piece: [Point], color: Str, dot_width: Int, scale: Scale) -> Html {
+  if piece.is_empty() { return "" }
+  points = piece.map(point => "{scale.x(point.time_ms)},{scale.y(point.value)}").join(" ")
+  stroke_width = if piece.size == 1 { dot_width } else { 2 }
+  """
+    <path d="M{points}h0" fill="none" stroke="{color}" stroke-width="{stroke_width}" stroke-linejoin="round" stroke-linecap="round"/>
 
     """
 }

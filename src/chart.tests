@@ -285,3 +285,35 @@ test "each line has one piece between silences, which shows just the dialogue th
 
   expect pieces.is_empty()
 }
+
+test "a line stops at a silence of two pixels, and runs on across a narrower one" {
+  (silent_ms, piece_count) = each((19, 1), (20, 2))
+  svg = draw(silenced(short_film(), [(3000, 3000 + silent_ms)]), uneven_cues())
+  expect lines_in(svg, "#14508f").size == piece_count
+    and lines_in(svg, "#8fb3d9").size == piece_count
+  expect svg.count(">while speaking<") == 1
+}
+
+type BriefMs = Int where 1 <= it <= 200
+
+// The silences are from under a pixel wide to over two, and the cues fill the time between them.
+test "a line has at most 1000 points, however many pieces it's in" (
+  talk_ms: BriefMs,
+  silent_ms: BriefMs,
+) {
+  var cues = List<Cue>(), silent = List<(ranges.Ms, ranges.Ms)>()
+  for start in 0..50_000 - talk_ms by talk_ms + silent_ms {
+    for time in start..start + talk_ms by 10 {
+      cues.push(
+        cue(time, min(time + 5, start + talk_ms), if cues.size % 2 == 0 { "A," } else { "b." })
+      )
+    }
+
+    silent.push((start + talk_ms, start + talk_ms + silent_ms))
+  }
+
+  svg = draw(silenced(film_lasting(50_000), silent), cues)
+  for color in ["#8fb3d9", "#14508f", "#c98a1b", "#7a3b8f", "#1f7a6b"] {
+    expect lines_in(svg, color).sum(piece => piece.points.size) <= 1000
+  }
+}

@@ -4,6 +4,21 @@ import ./track { Cue }
 
 pub data Point { time_ms: F64, value: F64 }
 
+// The cues between two silences. `end` is the start of the next silence, or the end of the film.
+pub data Passage { cues: [Cue], end: Int }
+
+pub fn passages(cues: [Cue], silent: Silences, film_length: Int) -> List<Passage> {
+  from cues
+
+  cues
+    .chunks_by(cue => passage_end(cue, silent, film_length))
+    .map(run => Passage { cues: run, end: passage_end(run[0], silent, film_length) })
+}
+
+fn passage_end(cue: Cue, silent: Silences, film_length: Int) -> Int {
+  silent.first_during(cue.start, film_length)?.low else film_length
+}
+
 // One measurement, whose value is `amount / per`.
 data Sample { time_ms: Int, amount: Int, per: Int }
 
@@ -28,28 +43,26 @@ fn reading_speed(cue: Cue) -> F64 {
 
 fn middle_of(cue: Cue) -> Int { (cue.start + cue.end) / 2 }
 
-// Words per second, counting the silence after each cue.
-pub fn overall_rate(cues: [Cue], film_length: Int, shortest_ms: Int) -> List<Point> {
-  stretches(cues, film_length, shortest_ms).map(stretch => Point {
+// Words per second, counting the pause after each cue. The last pause lasts until `end`.
+pub fn overall_rate(cues: [Cue], end: Int, shortest_ms: Int) -> List<Point> {
+  stretches(cues, end, shortest_ms).map(stretch => Point {
     time_ms: F64(stretch.start + stretch.end) / 2.0,
     value: F64(1000 * stretch.words) / F64(stretch.end - stretch.start),
   })
 }
 
-// Some cues in a row, with the silence after each.
+// Some cues in a row, with the pause after each.
 data Stretch { start: Int, end: Int, words: Int }
 
-// Cuts the film at the starts of cues. A remainder that's too short stays with the last stretch,
+// Cuts the time at the starts of cues. A remainder that's too short stays with the last stretch,
 // since by itself it could be one cue with no pause, and would show as a spike.
-fn stretches(cues: [Cue], film_length: Int, shortest_ms: Int) -> List<Stretch> {
+fn stretches(cues: [Cue], end: Int, shortest_ms: Int) -> List<Stretch> {
   // Each is long enough, unless it's the only one.
   claim result.size == 1 or every stretch in result { stretch.end - stretch.start >= shortest_ms }
 
-  // They run from the first cue to the end of the film, with no gap.
+  // They run from the first cue to the end, with no gap.
   claim if cues.size > 0 {
-    result.size > 0
-      and result[0].start == cues[0].start
-      and result[result.size - 1].end == film_length
+    result.size > 0 and result[0].start == cues[0].start and result[result.size - 1].end == end
   }
 
   claim every at in 1..result.size { result[at - 1].end == result[at].start }
@@ -57,7 +70,7 @@ fn stretches(cues: [Cue], film_length: Int, shortest_ms: Int) -> List<Stretch> {
   first = cues.first() else return []
   var found = List<Stretch>(), start: Int = first.start, words = first.caption.word_count()
   for cue in cues[1..] {
-    if cue.start - start >= shortest_ms and film_length - cue.start >= shortest_ms {
+    if cue.start - start >= shortest_ms and end - cue.start >= shortest_ms {
       found.push(Stretch { start, end: cue.start, words })
       (start, words) = (cue.start, 0)
     }
@@ -65,7 +78,7 @@ fn stretches(cues: [Cue], film_length: Int, shortest_ms: Int) -> List<Stretch> {
     words += cue.caption.word_count()
   }
 
-  found.push(Stretch { start, end: film_length, words })
+  found.push(Stretch { start, end, words })
   found
 }
 

@@ -55,6 +55,11 @@ pub fn Silences.new(given: [TimeRange], film_length: Ms) -> Silences {
   Silences { spans }
 }
 
+// Leaves out the silences that are shorter than this.
+pub fn Silences.at_least(self, length_ms: Int) -> Silences {
+  Silences { spans: @spans.filter(span => span.high - span.low >= length_ms) }
+}
+
 // The first silence that overlaps the stretch, if any does.
 pub fn Silences.first_during(self, start: Int, end: Int) -> TimeRange? {
   claim (result is none) == @is_clear(start, end)
