@@ -1220,3 +1220,13 @@ test "the chart draws no dialogue in a silence" with scenarios {
     expect counts.sum() == lines.size and counts.all(count => count >= 2)
   })
 }
+
+test "a film that's too short for its --min-duration, or is all silence, is told so"
+    with scenarios {
+  with_tool(() => {
+    expect run_command("--length 5s --min-duration 833s")
+      == refusal("the film is too short for a pause and a word, given --min-duration")
+    expect run_command("--silent 0s..10m")
+      == refusal("the film is too short for a pause and a word, given --silent")
+  })
+}
