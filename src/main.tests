@@ -1230,3 +1230,15 @@ test "a film that's too short for its --min-duration, or is all silence, is told
       == refusal("the film is too short for a pause and a word, given --silent")
   })
 }
+
+test "\"too short\" names just those of the limits and --silent that were given" with scenarios {
+  options = [("--max-cps", "17"), ("--min-duration", "833ms"), ("--silent", "0s..1ms")]
+  given = options.filter(_ => each(false, true))
+  arguments = given.map(((name, value)) => " {name} {value}").join("")
+  with_tool(() => {
+    run = run_command("--length 500ms{arguments}")
+    expect run.exit_code == 2 and run.stdout == "" and run.stderr.contains("too short")
+    expect run.stderr.count("--") == given.size
+    for (name, _) in given { expect run.stderr.contains(name) }
+  })
+}
