@@ -24,7 +24,7 @@ None.
 - The format is SubRip (.srt). It has no time for each word, so "words don't overlap" means that cues don't overlap, and each lasts at least as long as its words take to say.
 - A character is a Unicode code point, so spaces, punctuation and combining accents all count. The break between a cue's lines doesn't count toward its characters per second.
 - Memory has no cap.
-- The film opens with a sentence pause. A film with no time for that and its first word, with any hold, outside the silences, is refused as too short.
+- The film opens with a sentence pause. A film with no time for that and its first word, with any hold, outside the silences, is refused as too short. The message names each of `--max-cps`, `--min-duration` and `--silent` that was given.
 - A sentence ends in `.`, `?` or `!`, and always ends its cue. The comma after a phrase also ends a cue.
 - A phrase that needs several lines has them evened out, and goes on in another cue after two.
 - A sentence that doesn't fit the film, with its holds and waits, loses words from its end until it does, and keeps its end mark. Each shorter form is timed afresh, so it may fit before a silence that the longer one waited for. It waits as often as it has to, and is never split. Another may still fit after it. The track ends at the first that doesn't fit even as one word.

@@ -41,9 +41,7 @@ fn run(options: Options) {
     })
   }
 
-  if spoken.cues.is_empty() {
-    fail Failure.refused("the film is too short for a pause and a word")
-  }
+  if spoken.cues.is_empty() { fail Failure.refused(too_short_message(options)) }
 
   write(options.out?.path(), subrip.encode(spoken.cues))
   if options.chart is some(file) {
@@ -56,6 +54,17 @@ fn run(options: Options) {
     refuse_key_over_output(options)
     write(file.path(), key.encode(spoken.cues, film.limits.reading))
   }
+}
+
+// Any of these options can leave a long film with no room for a word.
+fn too_short_message(options: Options) -> Text {
+  var causes = List<Str>()
+  if options.max_cps is not none { causes.push("--max-cps") }
+  if options.min_duration is not none { causes.push("--min-duration") }
+  if not options.silent.is_empty() { causes.push("--silent") }
+
+  message = "the film is too short for a pause and a word"
+  if causes.is_empty() { message } else { "{message}, given {causes.join(" and ")}" }
 }
 
 fn read_word_list(file: cli.File?) -> Text {

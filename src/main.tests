@@ -533,7 +533,7 @@ test "the track ends at the first sentence whose first word has no time for its 
 test "a film with no time to hold its first word is too short" with scenarios {
   with_tool(() => {
     expect run_command("--length 3s --sentence-pause 1s --min-duration 2001ms")
-      == refusal("the film is too short for a pause and a word")
+      == refusal("the film is too short for a pause and a word, given --min-duration")
     expect run_command("--length 3s --sentence-pause 1s --min-duration 2s").stdout
       == "1\n00:00:01,000 --> 00:00:03,000\nEverything find careful yes careful.\n\n"
   })
@@ -561,7 +561,7 @@ test "the reading limits can be at the ends of their ranges" with scenarios {
     expect run_command("--length 4h --max-cps 0.001").stdout
       == "1\n00:00:00,713 --> 03:03:20,713\nEverything.\n\n2\n03:03:22,455 --> 03:53:22,455\nUs?\n\n"
     expect run_command("--length 99h59m59.999s --min-duration 99h59m59.999s")
-      == refusal("the film is too short for a pause and a word")
+      == refusal("the film is too short for a pause and a word, given --min-duration")
   })
 }
 
@@ -931,7 +931,7 @@ test "a film that silences leave no room in is too short" with scenarios {
   with_tool(() => {
     for silent in ["0s..9.9s", "0s..10s", "0s..99h59m59.999s", "0s..5s --silent 5.1s..9.9s"] {
       expect run_command("--length 10s --silent {silent}")
-        == refusal("the film is too short for a pause and a word")
+        == refusal("the film is too short for a pause and a word, given --silent")
     }
   })
 }
