@@ -369,6 +369,20 @@ test "a word list that's separated by commas is refused" with scenarios {
   })
 }
 
+test "a Hangul filler doesn't hide a word's mark" with scenarios {
+  (word, reason) = each(
+    ("end.\u{3164}", "would look like the end of a sentence"),
+    ("pear,\u{3164}", "ends in a comma or a like mark"),
+  )
+
+  with_tool(() => {
+    scenarios.write_file("w.txt", "stop\n{word}\n")
+    run = run_command("--words w.txt --length 5s")
+    expect run.exit_code == 2 and run.stdout == ""
+    expect run.stderr.contains("on line 2 of the word list, {reason}")
+  })
+}
+
 test "a comma or a colon inside a word is written as given" with scenarios {
   expected = """
     1
