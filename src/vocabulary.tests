@@ -70,6 +70,14 @@ test "no word ends in any script's terminal punctuation, though it may have some
   }
 }
 
+test "invisible characters after a word don't change whether it's refused, or why" {
+  word = each("end.", "(no!)", "well…", "はい。", "?", "pear,", "\"no;\"", "so", "3.14", "1,000")
+  neighbor = each("", "\u{200b}", "\u{3164}")
+  for blank in chars_with(["Default_Ignorable_Code_Point"]) {
+    expect fault_in("{word}{blank}{neighbor}", 42) == fault_in(word, 42)
+  }
+}
+
 test "a word may end in any other punctuation or symbol" {
   terminal = Set.of(chars_with(["Terminal_Punctuation", "Sentence_Terminal"]) + ['…'])
   for mark in chars_with(["Punctuation", "Symbol"]) {
