@@ -46,7 +46,7 @@ None.
 - There's no easing at the film's own ends. A scene that starts at 0 sets the opening pause, and one that reaches the film's end keeps its full pace to the end.
 - Marked scenes may touch, or run past the end of the film. They're refused if they overlap, are empty or start after the film.
 - A word list is refused, naming the word and its line, if one looks like the end of a sentence (`Mr.`), has `-->` or a control character, is invisible (a lone zero-width space), or leaves no room on a line for a punctuation mark. The built-in words need `--max-chars` of 11 or more.
-- It's also refused if a word has `,`, `;`, `:` or any other of Unicode's terminal punctuation anywhere after its last letter or digit. So `pear,`, `"no;"` and a lone `,` are refused, while `1,000` and `10:30` are words. A word with one of the faults above too is refused for that one.
+- It's also refused if a word has `,`, `;`, `:` or any other of Unicode's terminal punctuation anywhere after its last letter or digit. An invisible character, such as the Hangul filler, never counts as a letter, here or after a full stop. So `pear,`, `"no;"` and a lone `,` are refused, while `1,000` and `10:30` are words. A word with one of the faults above too is refused for that one.
 - A line of the word list ends at a line feed, a carriage return, or a carriage return and a line feed together.
 - A byte-order mark anywhere in a word list counts as a space, so lists can be joined.
 - Words are written as given, apart from a sentence's capital. That includes markup: SubRip has no escapes, so a player may take `<i>` as italics.

@@ -83,7 +83,7 @@ These are proved of single steps before, during and after generating, each taken
 
 ## What's only tested
 - Reading the options and the word list, accepting the valid ones, and saving or printing the text. The tests run the whole command, read the file back, and check the rules on it.
-- That a word that ends in a comma or a like mark is refused. The tests try all of Unicode's terminal punctuation.
+- That a word that ends in a comma or a like mark is refused. The tests try all of Unicode's terminal punctuation, and each of its invisible characters after a mark.
 - That an output never overwrites the word list or another output, the order that they're written in, and the exit codes.
 - That the pace drifts smoothly, at the speed that `--scene-length` sets, and follows the busy and quiet scenes, easing over a sixth of that length, or less near a short scene. The tests try scene lengths from 120 ms to 20 hours, and random arrangements of scenes.
 - That holds leave the sentences, their layout and the marked scenes as they were, and that a pause takes the pace at the end of the hold. The tests compare whole tracks with a slow model.

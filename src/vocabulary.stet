@@ -64,9 +64,13 @@ fn fault_in(word: Str, max_chars: Int) -> Fault? {
   none
 }
 
-// All that follows the last letter or digit, so that quotes and brackets can't hide a mark.
+// All that follows the last letter or digit that can be seen, so that quotes, brackets and
+// invisible characters can't hide a mark. Unicode counts the Hangul fillers as letters.
 fn after_letters(word: Str) -> Str {
-  unicode.split_suffix_where(word, c => not unicode.is_letter(c) and not unicode.is_digit(c)).1
+  unicode.split_suffix_where(
+    word,
+    c => unicode.is_default_ignorable(c) or not (unicode.is_letter(c) or unicode.is_digit(c)),
+  ).1
 }
 
 // The full stops and like marks of every script.
