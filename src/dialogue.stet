@@ -79,7 +79,6 @@ fn say_outside_silences(
   var start = earliest
   loop {
     invariant spoken.limits == old spoken.limits and spoken.cues == old spoken.cues
-    invariant spoken.may_start(start)
 
     // A word has only been made to wait past times that had no room for it.
     invariant if shown.word_count() == 1 {

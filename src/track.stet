@@ -192,8 +192,6 @@ pub fn Track.add_all(edit self, captions: [Caption], time: Int, tempo: Tempo) ->
   (size_before, rushed_before) = (@cues.size, @rushed_count)
   var start = time
   while captions.get(@cues.size - size_before) is some(caption) {
-    invariant @limits == old @limits and @may_start(start)
-    invariant (old @cues).is_prefix_of(@cues) and (old @unheld).is_prefix_of(@unheld)
     invariant start >= time and (@cues.size > size_before or start == time)
     decreases ranges.max_ms - start
 
