@@ -39,14 +39,15 @@ None.
 - `--fault-every N` counts the cues whose spoken length would break a limit, and leaves the Nth, the 2Nth and so on at their spoken length. Only cues in the finished track count, so `--fault-every 1` gives the same track as no limits.
 - The key has its header even if there are no faults. Its `cps` is rounded up to three decimal places, and is given even if `--min-duration` is the only limit.
 - `--fault-every` and `--key` are refused without a limit, and nothing is written.
-- Times in options are whole milliseconds, and rates and `--max-cps` have at most three decimal places. Finer ones are refused, not rounded, though any part of a microsecond is ignored.
+- Times in options are whole milliseconds, and rates and `--max-cps` have at most three decimal places. Finer ones are refused, not rounded, though in a range, any part of a microsecond is ignored.
 - A range with three dots is refused, since `0s...5s` could end at 5s or at .5s.
 - A marked scene has its full pace, which is that of a long scene of its mood, throughout its middle half, whatever lies beside it. Only the part that's within the film counts toward its length.
 - The pace eases in and out centered on each edge of a marked scene. That takes a sixth of `--scene-length`, or just enough less to reach into no scene's middle half.
 - There's no easing at the film's own ends. A scene that starts at 0 sets the opening pause, and one that reaches the film's end keeps its full pace to the end.
 - Marked scenes may touch, or run past the end of the film. They're refused if they overlap, are empty or start after the film.
 - A word list is refused, naming the word and its line, if one looks like the end of a sentence (`Mr.`), has `-->` or a control character, is invisible (a lone zero-width space), or leaves no room on a line for a punctuation mark. The built-in words need `--max-chars` of 11 or more.
-- It's also refused if a word has `,`, `;`, `:` or any other of Unicode's terminal punctuation anywhere after its last letter or digit. An invisible character, such as the Hangul filler, never counts as a letter, here or after a full stop. So `pear,`, `"no;"` and a lone `,` are refused, while `1,000` and `10:30` are words. A word with one of the faults above too is refused for that one.
+- It's also refused if a word has `,`, `;`, `:` or any other of Unicode's terminal punctuation anywhere after its last letter or digit. So `pear,`, `"no;"` and a lone `,` are refused, while `1,000` and `10:30` are words. A word with one of the faults above too is refused for that one.
+- An invisible character never counts as a letter, so the Hangul filler can't hide a full stop or a comma at a word's end.
 - A line of the word list ends at a line feed, a carriage return, or a carriage return and a line feed together.
 - A byte-order mark anywhere in a word list counts as a space, so lists can be joined.
 - Words are written as given, apart from a sentence's capital. That includes markup: SubRip has no escapes, so a player may take `<i>` as italics.

@@ -50,7 +50,7 @@ A cue may end exactly at FROM, or start exactly at TO. One that would be on scre
 
 A sentence's end always has the longer pause. So if a cue's wait would leave a gap in the middle of a sentence that's as long as the LOW of `--sentence-pause`, the whole sentence waits.
 
-A sentence whose start has waited, and would have to wait again, is split. As many of its first words as fit without moving that start become a sentence, with a full stop in place of any comma. The other words become the next sentence, with a capital and the original end mark, and that may wait and be split like any other. If no word fits, the sentence waits on. At the film's end, or a silence that reaches it, a sentence loses words instead.
+A sentence whose start has waited for a silence, and would have to wait again, is split. As many of its first words as fit without moving that start become a sentence, with a full stop in place of any comma. The other words become the next sentence, with a capital and the original end mark, and that may wait and be split like any other. If no word fits, the sentence waits on. At the film's end, or a silence that reaches it, a sentence loses words instead.
 
 Adding a silence that lies wholly within a gap leaves the track as it was. That covers every gap but a wait, one in a split sentence, and those where the film runs out. In a wait, for example, it gives the sentence an earlier time to start again.
 
@@ -75,7 +75,7 @@ The proofs don't say that there's dialogue before a silence, or between two. Tha
 These are proved of single steps before, during and after generating, each taken alone. Handing a step the right values, such as the film's length for refusing a silence, or the reading limits for the key, is only tested unless it's listed here.
 - The generator's settings have the seed, length, ranges, character limit, reading limits, `--fault-every`, scene length and marked scenes that the options gave. Marked scenes keep their moods, and never overlap. What the generator does with the seed and the scenes is only tested, apart from the point below about a scene's middle half.
 - The generator's silences cover just the times that `--silent` gave. A silence whose times can be read is refused only if it's empty or doesn't start before the film ends, and then it always is.
-- The two parts of a split sentence have all of its words between them, in order. The first gets a full stop, and the second the original end mark. When and where it's split, and that the second part is said next, are only tested.
+- The two parts of a split sentence have all of its words between them, in order. When and where it's split, the marks and the capital that the parts are shown with, and that the second is said next, are only tested.
 - In a marked scene's middle half, no easing is under way: that scene has its full weight, and every other has none. The same goes from there to an end of the film that the scene touches. Turning those weights into a rate and pauses in the right thirds of their ranges is only tested.
 - The SubRip text has exactly these lines for each cue: its number, its times, its own lines and an empty one. Each timestamp reads back as the same millisecond.
 - The key's text is its header, and then a line for each cue that breaks a limit and for no other, in order. Each has the cue's number, times and characters, its speed rounded up, and the limits that it breaks.
