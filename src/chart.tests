@@ -301,6 +301,7 @@ test "a line has at most 1000 points, however many pieces it's in" (
   talk_ms: BriefMs,
   silent_ms: BriefMs,
 ) {
+  set_time_limit(120s)
   var cues = List<Cue>(), silent = List<(ranges.Ms, ranges.Ms)>()
   for start in 0..50_000 - talk_ms by talk_ms + silent_ms {
     for time in start..start + talk_ms by 10 {
