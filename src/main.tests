@@ -37,6 +37,39 @@ fn read_cues(file: Str) -> List<ReadCue> {
   cues
 }
 
+// A cue's start and end in milliseconds, and its text, with " / " between two lines.
+type ExpectedCue = (Int, Int, Str)
+
+fn timestamp(ms: Int) -> Text {
+  clock = [ms / 3_600_000, ms / 60_000 % 60, ms / 1000 % 60].map(part => part.zero_pad(2))
+  "{clock.join(":")},{(ms % 1000).zero_pad(3)}"
+}
+
+// The result of a run that prints just these cues, byte for byte.
+fn printed(cues: [ExpectedCue]) -> CommandResult {
+  var stdout = ""
+  for at, (start, end, text) in cues {
+    stdout += "{at + 1}\n{timestamp(start)} --> {timestamp(end)}\n{text.replace(" / ", "\n")}\n\n"
+  }
+
+  CommandResult { stdout }
+}
+
+const key_header = "cue,start_ms,end_ms,characters,cps,breaks\n"
+
+// With `words`, the run has that word list. With `key`, it has to save a key that has those lines.
+fn expect_track(arguments: Str, cues: [ExpectedCue], words: Str? = none, key: List<Str>? = none) {
+  var command = Text(arguments)
+  if words is not none { command += " --words w.txt" }
+  if key is not none { command += " --key k.csv" }
+
+  with_tool(() => {
+    if words is some(list) { scenarios.write_file("w.txt", list) }
+    expect run_command(command) == printed(cues)
+    expect read_file("k.csv") == key.map(lines => "{key_header}{lines.join("\n")}\n")
+  })
+}
+
 type Spread = Int where 0 <= it <= 1000
 type Speed = Int where 1 <= it <= 20
 type Width = Int where 4 <= it <= 60
@@ -113,25 +146,26 @@ test "words that look like parts of SubRip, or have a mark inside, leave the fil
   })
 }
 
+// What `--length 7s` prints.
+const seven_seconds = """
+  1
+  00:00:00,713 --> 00:00:02,173
+  Everything find careful yes careful.
+
+  2
+  00:00:02,902 --> 00:00:06,116
+  Us forget we it need believe
+  close had we're because must?
+
+
+  """
+
 // People keep a seed in place of a file, so a change to this output is a change that they'd notice.
 test "a seed always gives this track" with scenarios {
-  expected = """
-    1
-    00:00:00,713 --> 00:00:02,173
-    Everything find careful yes careful.
-
-    2
-    00:00:02,902 --> 00:00:06,116
-    Us forget we it need believe
-    close had we're because must?
-
-
-    """
-
   with_tool(() => {
-    expect run_command("--length 7s") == CommandResult { stdout: expected }
+    expect run_command("--length 7s") == CommandResult { stdout: seven_seconds }
     expect run_command("--length 7s -o film.srt") == CommandResult {}
-    expect read_file("film.srt") == expected
+    expect read_file("film.srt") == seven_seconds
   })
 }
 
@@ -180,138 +214,57 @@ test "a film that's marked busy from end to end has no slow cue" with scenarios 
   })
 }
 
-fn expect_track(arguments: Str, expected: Str) {
-  with_tool(() => {
-    expect run_command(arguments) == CommandResult { stdout: expected }
-  })
-}
-
 test "a short scene eases quickly, whatever the scene length" with scenarios {
-  expected = """
-    1
-    00:00:02,152 --> 00:00:03,715
-    Enough a window,
-
-    2
-    00:00:04,071 --> 00:00:07,717
-    strange so mother said
-    truth from stranger.
-
-    3
-    00:00:08,714 --> 00:00:09,338
-    I secret.
-
-    4
-    00:00:10,335 --> 00:00:14,392
-    The can ask do she could do
-    after friend a but he so.
-
-    5
-    00:00:16,545 --> 00:00:17,586
-    Until house.
-
-
-    """
-
-  expect_track("--seed 158 --length 18s --scene-length 1h --busy 6s..12s", expected)
+  expect_track("--seed 158 --length 18s --scene-length 1h --busy 6s..12s", [
+    (2152, 3715, "Enough a window,"),
+    (4071, 7717, "strange so mother said / truth from stranger."),
+    // This is in the scene's middle half, at over 3 words a second.
+    (8714, 9338, "I secret."),
+    (10_335, 14_392, "The can ask do she could do / after friend a but he so."),
+    (16_545, 17_586, "Until house."),
+  ])
 }
 
 test "two short scenes that touch ease together" with scenarios {
-  expected = """
-    1
-    00:00:01,033 --> 00:00:04,638
-    Over believe understand ask let's kitchen
-    strange back secret keep so they?
-
-    2
-    00:00:05,675 --> 00:00:05,979
-    Mother,
-
-    3
-    00:00:06,136 --> 00:00:10,098
-    some her impossible yes it's the leave
-    that's somewhere sorry stop must okay.
-
-    4
-    00:00:12,358 --> 00:00:16,618
-    Heard car can't come
-    why window could river,
-
-    5
-    00:00:16,960 --> 00:00:18,910
-    us keep can must.
-
-
-    """
-
-  expect_track("--seed 256 --length 20s --busy 0s..8s --quiet 8s..14s", expected)
+  expect_track("--seed 256 --length 20s --busy 0s..8s --quiet 8s..14s", [
+    (1033, 4638, "Over believe understand ask let's kitchen / strange back secret keep so they?"),
+    (5675, 5979, "Mother,"),
+    (
+      6136,
+      10_098,
+      "some her impossible yes it's the leave / that's somewhere sorry stop must okay.",
+    ),
+    (12_358, 16_618, "Heard car can't come / why window could river,"),
+    (16_960, 18_910, "us keep can must."),
+  ])
 }
 
 test "a scene that passes the film's end eases by the part that's within it" with scenarios {
-  expected = """
-    1
-    00:00:01,077 --> 00:00:02,657
-    Train were then you window?
-
-    2
-    00:00:03,734 --> 00:00:08,109
-    Mother anyone your doctor he said after
-    already together night I her must your.
-
-    3
-    00:00:10,146 --> 00:00:13,292
-    Secret did changed captain
-    before together ready.
-
-
-    """
-
-  expect_track("--seed 118 --length 14s --quiet 6s..1h", expected)
+  expect_track("--seed 118 --length 14s --quiet 6s..1h", [
+    (1077, 2657, "Train were then you window?"),
+    (
+      3734,
+      8109,
+      "Mother anyone your doctor he said after / already together night I her must your.",
+    ),
+    (10_146, 13_292, "Secret did changed captain / before together ready."),
+  ])
 }
 
 test "a scene that starts at 0 sets the opening pause" with scenarios {
-  expected = """
-    1
-    00:00:01,865 --> 00:00:04,188
-    Everything find careful yes careful.
-
-    2
-    00:00:06,068 --> 00:00:08,828
-    Us forget we it need believe?
-
-
-    """
-
-  expect_track("--length 9s --quiet 0s..9s", expected)
+  expect_track("--length 9s --quiet 0s..9s", [
+    (1865, 4188, "Everything find careful yes careful."),
+    (6068, 8828, "Us forget we it need believe?"),
+  ])
 }
 
 test "a seed always gives this track, with scenes that have room for their easing" with scenarios {
-  expected = """
-    1
-    00:00:00,803 --> 00:00:03,337
-    Did would impossible to do
-    back take anyone maybe?
-
-    2
-    00:00:04,105 --> 00:00:06,299
-    Are let's she secret
-    understand everything no a.
-
-    3
-    00:00:07,404 --> 00:00:10,707
-    Had door must take try would where at,
-
-    4
-    00:00:11,066 --> 00:00:14,619
-    is try let's our together before nobody.
-
-
-    """
-
-  expect_track(
-    "--seed 5 --length 16s --scene-length 15s --busy 1s..6s --quiet 7s..15.999s",
-    expected,
-  )
+  expect_track("--seed 5 --length 16s --scene-length 15s --busy 1s..6s --quiet 7s..15.999s", [
+    (803, 3337, "Did would impossible to do / back take anyone maybe?"),
+    (4105, 6299, "Are let's she secret / understand everything no a."),
+    (7404, 10_707, "Had door must take try would where at,"),
+    (11_066, 14_619, "is try let's our together before nobody."),
+  ])
 }
 
 // How often the rate goes from the top third of 1..4 words per second to the bottom third, or back.
@@ -384,23 +337,15 @@ test "a Hangul filler doesn't hide a word's mark" with scenarios {
 }
 
 test "a comma or a colon inside a word is written as given" with scenarios {
-  expected = """
-    1
-    00:00:01,000 --> 00:00:03,000
-    10:30 10:30 10:30 10:30 10:30.
-
-    2
-    00:00:04,000 --> 00:00:06,000
-    1,000 1,000 1,000 1,000 1,000?
-
-
-    """
-
-  with_tool(() => {
-    scenarios.write_file("list", "1,000 10:30\n")
-    expect run_command("--words list --length 6s --rate 2.5 --pause 100ms --sentence-pause 1s")
-      == CommandResult { stdout: expected }
-  })
+  arguments = "--length 6s --rate 2.5 --pause 100ms --sentence-pause 1s"
+  expect_track(
+    arguments,
+    [
+      (1000, 3000, "10:30 10:30 10:30 10:30 10:30."),
+      (4000, 6000, "1,000 1,000 1,000 1,000 1,000?"),
+    ],
+    words: "1,000 10:30\n",
+  )
 }
 
 test "the chart is saved, and leaves the track as it was" with scenarios {
@@ -500,48 +445,24 @@ test "a reader that goes away ends the tool with 141" with scenarios {
 
 test "a cue that's too quick for --max-cps is held, and the last sentence is cut to fit"
     with scenarios {
-  expected = """
-    1
-    00:00:00,713 --> 00:00:02,831
-    Everything find careful yes careful.
-
-    2
-    00:00:03,565 --> 00:00:06,918
-    Us forget we it need believe
-    close had we're because must?
-
-    3
-    00:00:07,696 --> 00:00:09,744
-    I truth can't I'm how while to.
-
-
-    """
-
-  expect_track("--length 10s --max-cps 17", expected)
+  expect_track("--length 10s --max-cps 17", [
+    // Unheld, this would end at 2173.
+    (713, 2831, "Everything find careful yes careful."),
+    (3565, 6918, "Us forget we it need believe / close had we're because must?"),
+    // This has lost its last words.
+    (7696, 9744, "I truth can't I'm how while to."),
+  ])
 }
 
 test "the track ends at the first sentence whose first word has no time for its hold"
     with scenarios {
-  expected = """
-    1
-    00:00:00,200 --> 00:00:08,200
-    Must to the who again here road.
-
-    2
-    00:00:08,400 --> 00:00:09,650
-    Door.
-
-    3
-    00:00:09,850 --> 00:00:11,600
-    Why he.
-
-
-    """
-
-  expect_track(
-    "--seed 59 --length 12s --rate 2.5 --pause 100ms --sentence-pause 200ms --max-cps 4",
-    expected,
-  )
+  arguments = "--seed 59 --length 12s --rate 2.5 --pause 100ms --sentence-pause 200ms --max-cps 4"
+  expect_track(arguments, [
+    (200, 8200, "Must to the who again here road."),
+    // Both of these have lost words.
+    (8400, 9650, "Door."),
+    (9850, 11_600, "Why he."),
+  ])
 }
 
 test "a film with no time to hold its first word is too short" with scenarios {
@@ -572,63 +493,35 @@ test "the reading limits can be at the ends of their ranges" with scenarios {
   with_tool(() => {
     expect run_command("--max-cps 1000 --min-duration 1ms") == run_command("")
     expect run_command("--length 3h --max-cps 0.001").stdout == ""
-    expect run_command("--length 4h --max-cps 0.001").stdout
-      == "1\n00:00:00,713 --> 03:03:20,713\nEverything.\n\n2\n03:03:22,455 --> 03:53:22,455\nUs?\n\n"
+    expect run_command("--length 4h --max-cps 0.001")
+      == printed([(713, 11_000_713, "Everything."), (11_002_455, 14_002_455, "Us?")])
     expect run_command("--length 99h59m59.999s --min-duration 99h59m59.999s")
       == refusal("the film is too short for a pause and a word, given --min-duration")
   })
 }
 
 test "--fault-every 1 holds no cue" with scenarios {
-  expected = """
-    1
-    00:00:00,713 --> 00:00:02,173
-    Everything find careful yes careful.
-
-    2
-    00:00:02,902 --> 00:00:06,116
-    Us forget we it need believe
-    close had we're because must?
-
-
-    """
-
-  expect_track("--length 7s --min-duration 2s --fault-every 1", expected)
+  with_tool(() => {
+    expect run_command("--length 7s --min-duration 2s --fault-every 1")
+      == CommandResult { stdout: seven_seconds }
+  })
 }
 
 test "faults go by characters and not bytes" with scenarios {
-  expected = """
-    1
-    00:00:01,000 --> 00:00:02,300
-    Été été 猫猫猫猫?
-
-    2
-    00:00:03,300 --> 00:00:06,500
-    Été 猫猫猫猫 été été
-    été été été 猫猫猫猫
-
-    3
-    00:00:06,600 --> 00:00:07,800
-    猫猫猫猫 été 猫猫猫猫,
-
-    4
-    00:00:07,900 --> 00:00:09,200
-    été 猫猫猫猫 été,
-
-    5
-    00:00:09,300 --> 00:00:11,700
-    été été 猫猫猫猫
-    猫猫猫猫 猫猫猫猫 été.
-
-
-    """
-
-  with_tool(() => {
-    scenarios.write_file("w.txt", "été 猫猫猫猫\n")
-    arguments = "--seed 7 --length 12s --words w.txt --max-chars 20 --rate 2.5 --pause 100ms"
-      + " --sentence-pause 1s --max-cps 10 --fault-every 2"
-    expect run_command(arguments) == CommandResult { stdout: expected }
-  })
+  arguments = "--seed 7 --length 12s --max-chars 20 --rate 2.5 --pause 100ms --sentence-pause 1s"
+    + " --max-cps 10 --fault-every 2"
+  expect_track(
+    arguments,
+    [
+      // Its 13 characters are held for 1300 ms.
+      (1000, 2300, "Été été 猫猫猫猫?"),
+      (3300, 6500, "Été 猫猫猫猫 été été / été été été 猫猫猫猫"),
+      (6600, 7800, "猫猫猫猫 été 猫猫猫猫,"),
+      (7900, 9200, "été 猫猫猫猫 été,"),
+      (9300, 11_700, "été été 猫猫猫猫 / 猫猫猫猫 猫猫猫猫 été."),
+    ],
+    words: "été 猫猫猫猫\n",
+  )
 }
 
 test "--fault-every is refused without a limit, or unless it's a whole number from 1"
@@ -647,44 +540,21 @@ test "--fault-every is refused without a limit, or unless it's a whole number fr
   })
 }
 
-const key_header = "cue,start_ms,end_ms,characters,cps,breaks\n"
-
 test "the key lists the faults" with scenarios {
-  expected = """
-    1
-    00:00:00,775 --> 00:00:03,187
-    Little will bring the night truth any we,
-
-    2
-    00:00:03,297 --> 00:00:04,118
-    that leave already,
-
-    3
-    00:00:04,228 --> 00:00:05,061
-    isn't.
-
-    4
-    00:00:05,834 --> 00:00:07,211
-    On without stranger want I.
-
-    5
-    00:00:07,984 --> 00:00:10,220
-    Where under tonight home road trouble.
-
-    6
-    00:00:10,997 --> 00:00:13,510
-    Until back take run on close truth to she?
-
-
-    """
-
-  with_tool(() => {
-    arguments = "--seed 18 --length 14s --busy 0s..14s --max-cps 17 --min-duration 833ms"
-      + " --fault-every 2 --key k.csv"
-    expect run_command(arguments) == CommandResult { stdout: expected }
-    expect read_file("k.csv")
-      == "{key_header}2,3297,4118,19,23.143,cps+duration\n4,5834,7211,27,19.608,cps\n"
-  })
+  arguments =
+    "--seed 18 --length 14s --busy 0s..14s --max-cps 17 --min-duration 833ms" + " --fault-every 2"
+  expect_track(
+    arguments,
+    [
+      (775, 3187, "Little will bring the night truth any we,"),
+      (3297, 4118, "that leave already,"),
+      (4228, 5061, "isn't."),
+      (5834, 7211, "On without stranger want I."),
+      (7984, 10_220, "Where under tonight home road trouble."),
+      (10_997, 13_510, "Until back take run on close truth to she?"),
+    ],
+    key: ["2,3297,4118,19,23.143,cps+duration", "4,5834,7211,27,19.608,cps"],
+  )
 }
 
 test "with no faults the key has only its header, and it replaces an existing file" with scenarios {
@@ -799,146 +669,64 @@ test "a silence with none of the film's time is refused, and nothing is written"
 const steady_pace = "--rate 2 --pause 200ms --sentence-pause 1s"
 
 test "a cue that would be on screen during a silence waits for its end" with scenarios {
-  expected = """
-    1
-    00:00:01,000 --> 00:00:03,500
-    Everything find careful yes careful.
-
-    2
-    00:00:15,000 --> 00:00:20,500
-    Us forget we it need believe
-    close had we're because must?
-
-    3
-    00:00:21,500 --> 00:00:28,500
-    I truth can't I'm how while to mother
-    should said them I forget where,
-
-    4
-    00:00:28,700 --> 00:00:29,700
-    isn't go.
-
-
-    """
-
-  expect_track("--length 30s {steady_pace} --silent 6s..15s", expected)
+  expect_track("--length 30s {steady_pace} --silent 6s..15s", [
+    (1000, 3500, "Everything find careful yes careful."),
+    // This would have run from 4500 to 10,000.
+    (15_000, 20_500, "Us forget we it need believe / close had we're because must?"),
+    (21_500, 28_500, "I truth can't I'm how while to mother / should said them I forget where,"),
+    (28_700, 29_700, "isn't go."),
+  ])
 }
 
 test "the dialogue starts again at the pace where a silence ends" with scenarios {
-  expected = """
-    1
-    00:01:00,000 --> 00:01:02,554
-    Everything find careful yes careful.
-
-    2
-    00:01:04,760 --> 00:01:10,439
-    Us forget we it need believe
-    close had we're because must?
-
-
-    """
-
-  expect_track("--length 72s --silent 0s..1m --quiet 50s..72s", expected)
+  expect_track("--length 72s --silent 0s..1m --quiet 50s..72s", [
+    // This is in the quiet scene, at under 2 words a second.
+    (60_000, 62_554, "Everything find careful yes careful."),
+    (64_760, 70_439, "Us forget we it need believe / close had we're because must?"),
+  ])
 }
 
 test "a cue may end just as a silence starts, and start just as one ends" with scenarios {
-  expected = """
-    1
-    00:00:01,000 --> 00:00:03,500
-    Everything find careful yes careful.
-
-    2
-    00:00:04,500 --> 00:00:10,000
-    Us forget we it need believe
-    close had we're because must?
-
-    3
-    00:00:11,001 --> 00:00:14,501
-    I truth can't I'm how while to.
-
-
-    """
-
-  expect_track("--length 15s {steady_pace} --silent 3.5s..4.5s --silent 10s..11.001s", expected)
+  expect_track("--length 15s {steady_pace} --silent 3.5s..4.5s --silent 10s..11.001s", [
+    (1000, 3500, "Everything find careful yes careful."),
+    (4500, 10_000, "Us forget we it need believe / close had we're because must?"),
+    // Only this has to wait, for a millisecond.
+    (11_001, 14_501, "I truth can't I'm how while to."),
+  ])
 }
 
 test "silences may overlap and come in any order" with scenarios {
-  expected = """
-    1
-    00:00:01,000 --> 00:00:03,500
-    Everything find careful yes careful.
-
-    2
-    00:00:10,000 --> 00:00:14,000
-    Us forget we it need believe close had.
-
-    3
-    00:00:20,000 --> 00:00:21,500
-    We're because must?
-
-    4
-    00:00:22,500 --> 00:00:26,000
-    I truth can't I'm how while to.
-
-
-    """
-
-  expect_track(
-    "--length 26s {steady_pace} --silent 14s..20s --silent 7s..10s --silent 4s..8s",
-    expected,
-  )
+  expect_track("--length 26s {steady_pace} --silent 14s..20s --silent 7s..10s --silent 4s..8s", [
+    (1000, 3500, "Everything find careful yes careful."),
+    (10_000, 14_000, "Us forget we it need believe close had."),
+    (20_000, 21_500, "We're because must?"),
+    (22_500, 26_000, "I truth can't I'm how while to."),
+  ])
 }
 
 test "a hold counts toward waiting for a silence, and the key has the times after it"
     with scenarios {
-  expected = """
-    1
-    00:00:05,000 --> 00:00:06,900
-    Close time time do,
-
-    2
-    00:00:07,000 --> 00:00:11,500
-    yes impossible the just
-    tomorrow I'm must you.
-
-    3
-    00:00:12,500 --> 00:00:15,700
-    Happened stop but but
-    must home can't were?
-
-    4
-    00:00:16,700 --> 00:00:17,600
-    Have you.
-
-    5
-    00:00:18,600 --> 00:00:20,800
-    Kitchen call with who?
-
-
-    """
-
-  with_tool(() => {
-    arguments = "--seed 2 --length 22s --rate 2.5 --pause 100ms --sentence-pause 1s"
-      + " --max-cps 10 --fault-every 3 --key k.csv --silent 2.7s..5s"
-    expect run_command(arguments) == CommandResult { stdout: expected }
-    expect read_file("k.csv") == "{key_header}3,12500,15700,42,13.125,cps\n"
-  })
+  arguments = "--seed 2 --length 22s --rate 2.5 --pause 100ms --sentence-pause 1s"
+    + " --max-cps 10 --fault-every 3 --silent 2.7s..5s"
+  expect_track(
+    arguments,
+    [
+      // Unheld, this would have ended at 2600, before the silence.
+      (5000, 6900, "Close time time do,"),
+      (7000, 11_500, "yes impossible the just / tomorrow I'm must you."),
+      (12_500, 15_700, "Happened stop but but / must home can't were?"),
+      (16_700, 17_600, "Have you."),
+      (18_600, 20_800, "Kitchen call with who?"),
+    ],
+    key: ["3,12500,15700,42,13.125,cps"],
+  )
 }
 
 test "a silence that passes the film's end works like an earlier end" with scenarios {
-  expected = """
-    1
-    00:00:01,000 --> 00:00:03,500
-    Everything find careful yes careful.
-
-    2
-    00:00:04,500 --> 00:00:07,000
-    Us forget we it need?
-
-
-    """
-
-  expect_track("--length 20s {steady_pace} --silent 7.2s..1m", expected)
+  expect_track("--length 20s {steady_pace} --silent 7.2s..1m", [
+    (1000, 3500, "Everything find careful yes careful."),
+    (4500, 7000, "Us forget we it need?"),
+  ])
 }
 
 test "a film that silences leave no room in is too short" with scenarios {
@@ -977,231 +765,93 @@ test "the dialogue goes on between close silences" with scenarios {
 
 test "a sentence that would wait twice is split, with a full stop in place of a comma"
     with scenarios {
-  expected = """
-    1
-    00:00:01,000 --> 00:00:03,500
-    Everything find careful yes careful.
-
-    2
-    00:00:09,000 --> 00:00:14,500
-    Us forget we it need believe
-    close had we're because must?
-
-    3
-    00:00:17,000 --> 00:00:24,000
-    I truth can't I'm how while to mother
-    should said them I forget where.
-
-    4
-    00:00:25,000 --> 00:00:27,500
-    Isn't go come last don't.
-
-    5
-    00:00:28,500 --> 00:00:32,000
-    Yes good to still so wait road.
-
-
-    """
-
-  expect_track("--length 32s {steady_pace} {every_eight_seconds(32)}", expected)
+  expect_track("--length 32s {steady_pace} {every_eight_seconds(32)}", [
+    (1000, 3500, "Everything find careful yes careful."),
+    (9000, 14_500, "Us forget we it need believe / close had we're because must?"),
+    // This has waited since 15,500, and the comma after "where" has become a full stop.
+    (17_000, 24_000, "I truth can't I'm how while to mother / should said them I forget where."),
+    (25_000, 27_500, "Isn't go come last don't."),
+    (28_500, 32_000, "Yes good to still so wait road."),
+  ])
 }
 
 test "a sentence waits on if no word fits, and its other words may be split again" with scenarios {
-  expected = """
-    1
-    00:00:01,000 --> 00:00:03,500
-    Everything find careful yes careful.
-
-    2
-    00:00:06,000 --> 00:00:08,000
-    Us forget we it.
-
-    3
-    00:00:11,000 --> 00:00:13,000
-    Need believe close had.
-
-    4
-    00:00:15,000 --> 00:00:16,500
-    We're because must?
-
-    5
-    00:00:17,500 --> 00:00:22,000
-    I truth can't I'm how
-    while to mother should.
-
-
-    """
-
   silent =
     "--silent 4s..5s --silent 5.4s..6s --silent 8s..9s --silent 9.5s..11s --silent 13.2s..15s"
-  expect_track("--length 22s {steady_pace} {silent}", expected)
+  expect_track("--length 22s {steady_pace} {silent}", [
+    (1000, 3500, "Everything find careful yes careful."),
+    // No word fits from 5000 to 5400, and then the sentence is split in three.
+    (6000, 8000, "Us forget we it."),
+    (11_000, 13_000, "Need believe close had."),
+    (15_000, 16_500, "We're because must?"),
+    (17_500, 22_000, "I truth can't I'm how / while to mother should."),
+  ])
 }
 
 test "a split sentence keeps its other commas, at a pace that drifts" with scenarios {
-  expected = """
-    1
-    00:00:01,118 --> 00:00:02,268
-    Close time time do,
-
-    2
-    00:00:02,439 --> 00:00:04,740
-    yes impossible the just
-    tomorrow I'm must you.
-
-    3
-    00:00:09,000 --> 00:00:11,321
-    Happened stop but but
-    must home can't were?
-
-    4
-    00:00:12,438 --> 00:00:13,022
-    Have you.
-
-    5
-    00:00:14,142 --> 00:00:15,314
-    Kitchen call with who?
-
-    6
-    00:00:17,000 --> 00:00:19,066
-    Won't to stranger the understand a that's,
-
-    7
-    00:00:19,240 --> 00:00:20,130
-    so I'm how.
-
-    8
-    00:00:21,264 --> 00:00:22,458
-    Last see will tonight.
-
-    9
-    00:00:25,000 --> 00:00:25,904
-    Well they think,
-
-    10
-    00:00:26,080 --> 00:00:26,987
-    had want isn't.
-
-    11
-    00:00:28,131 --> 00:00:30,259
-    Night we morning me should station hear.
-
-    12
-    00:00:33,000 --> 00:00:35,769
-    Any door last to careful
-    wrong I key impossible,
-
-    13
-    00:00:35,942 --> 00:00:38,731
-    please come please ready good
-    take something if still,
-
-    14
-    00:00:38,902 --> 00:00:39,838
-    this to a.
-
-    15
-    00:00:41,000 --> 00:00:42,255
-    Run truth can the.
-
-    16
-    00:00:43,353 --> 00:00:45,248
-    Should don't happened late see isn't.
-
-
-    """
-
-  expect_track("--seed 2 --length 46s {every_eight_seconds(46)}", expected)
+  expect_track("--seed 2 --length 46s {every_eight_seconds(46)}", [
+    (1118, 2268, "Close time time do,"),
+    (2439, 4740, "yes impossible the just / tomorrow I'm must you."),
+    (9000, 11_321, "Happened stop but but / must home can't were?"),
+    (12_438, 13_022, "Have you."),
+    (14_142, 15_314, "Kitchen call with who?"),
+    (17_000, 19_066, "Won't to stranger the understand a that's,"),
+    (19_240, 20_130, "so I'm how."),
+    (21_264, 22_458, "Last see will tonight."),
+    (25_000, 25_904, "Well they think,"),
+    (26_080, 26_987, "had want isn't."),
+    (28_131, 30_259, "Night we morning me should station hear."),
+    // This sentence is the one that's split, before "run".
+    (33_000, 35_769, "Any door last to careful / wrong I key impossible,"),
+    (35_942, 38_731, "please come please ready good / take something if still,"),
+    (38_902, 39_838, "this to a."),
+    (41_000, 42_255, "Run truth can the."),
+    (43_353, 45_248, "Should don't happened late see isn't."),
+  ])
 }
 
 test "holds count toward a split, and only the cues that are kept count toward a fault"
     with scenarios {
-  expected = """
-    1
-    00:00:03,000 --> 00:00:04,900
-    Close time time do,
-
-    2
-    00:00:05,000 --> 00:00:07,400
-    yes impossible the just.
-
-    3
-    00:00:10,000 --> 00:00:11,600
-    Tomorrow I'm must you.
-
-    4
-    00:00:12,600 --> 00:00:15,800
-    Happened stop but but must home?
-
-
-    """
-
-  with_tool(() => {
-    arguments = "--seed 2 --length 16s --rate 2.5 --pause 100ms --sentence-pause 1s"
-      + " --max-cps 10 --fault-every 3 --key k.csv --silent 2s..3s --silent 8s..10s"
-    expect run_command(arguments) == CommandResult { stdout: expected }
-    expect read_file("k.csv") == "{key_header}3,10000,11600,22,13.750,cps\n"
-  })
+  arguments = "--seed 2 --length 16s --rate 2.5 --pause 100ms --sentence-pause 1s"
+    + " --max-cps 10 --fault-every 3 --silent 2s..3s --silent 8s..10s"
+  expect_track(
+    arguments,
+    [
+      // The first three cues were one sentence.
+      (3000, 4900, "Close time time do,"),
+      (5000, 7400, "yes impossible the just."),
+      (10_000, 11_600, "Tomorrow I'm must you."),
+      (12_600, 15_800, "Happened stop but but must home?"),
+    ],
+    key: ["3,10000,11600,22,13.750,cps"],
+  )
 }
 
 test "a sentence that has waited loses words at a silence that reaches the film's end"
     with scenarios {
-  expected = """
-    1
-    00:00:01,000 --> 00:00:03,500
-    Everything find careful yes careful.
-
-    2
-    00:00:04,500 --> 00:00:10,000
-    Us forget we it need believe
-    close had we're because must?
-
-    3
-    00:00:40,000 --> 00:00:44,000
-    I truth can't I'm how while to mother.
-
-
-    """
-
-  expect_track("--length 60s {steady_pace} --silent 11s..40s --silent 44s..60s", expected)
+  expect_track("--length 60s {steady_pace} --silent 11s..40s --silent 44s..60s", [
+    (1000, 3500, "Everything find careful yes careful."),
+    (4500, 10_000, "Us forget we it need believe / close had we're because must?"),
+    // Its other words aren't said.
+    (40_000, 44_000, "I truth can't I'm how while to mother."),
+  ])
 }
 
 // With only the later silence, the third cue waits from 10 seconds until 19.5.
 test "a silence within a wait can change the track" with scenarios {
-  expected = """
-    1
-    00:00:01,000 --> 00:00:03,500
-    Everything find careful yes careful.
-
-    2
-    00:00:04,500 --> 00:00:10,000
-    Us forget we it need believe
-    close had we're because must?
-
-    3
-    00:00:12,000 --> 00:00:19,000
-    I truth can't I'm how while to mother
-    should said them I forget where,
-
-    4
-    00:00:19,500 --> 00:00:22,000
-    isn't go come last don't.
-
-    5
-    00:00:23,000 --> 00:00:28,500
-    Yes good to still so wait road
-    happened already would okay,
-
-    6
-    00:00:28,700 --> 00:00:29,700
-    late bring.
-
-
-    """
-
   arguments = "--length 30s {steady_pace} --silent 19s..19.5s"
+  expected: List<ExpectedCue> = [
+    (1000, 3500, "Everything find careful yes careful."),
+    (4500, 10_000, "Us forget we it need believe / close had we're because must?"),
+    (12_000, 19_000, "I truth can't I'm how while to mother / should said them I forget where,"),
+    (19_500, 22_000, "isn't go come last don't."),
+    (23_000, 28_500, "Yes good to still so wait road / happened already would okay,"),
+    (28_700, 29_700, "late bring."),
+  ]
+
   with_tool(() => {
     expect read_cues(run_command(arguments).stdout)[2].start == 19_500
-    expect run_command("{arguments} --silent 11s..12s") == CommandResult { stdout: expected }
+    expect run_command("{arguments} --silent 11s..12s") == printed(expected)
   })
 }
 
