@@ -180,7 +180,6 @@ test "options that can't make a track are refused" with scenarios {
 
     expect run_command("--max-chars 1")
       == refusal("--max-chars: must be at least 2, for a letter and a full stop (see --help)")
-    expect run_command("--length 500ms") == refusal("the film is too short for a pause and a word")
   })
 }
 
@@ -465,15 +464,6 @@ test "the track ends at the first sentence whose first word has no time for its 
   ])
 }
 
-test "a film with no time to hold its first word is too short" with scenarios {
-  with_tool(() => {
-    expect run_command("--length 3s --sentence-pause 1s --min-duration 2001ms")
-      == refusal("the film is too short for a pause and a word, given --min-duration")
-    expect run_command("--length 3s --sentence-pause 1s --min-duration 2s").stdout
-      == "1\n00:00:01,000 --> 00:00:03,000\nEverything find careful yes careful.\n\n"
-  })
-}
-
 test "a bad reading limit is refused by name, and nothing is written" with scenarios {
   (option, values) = each(
     ("--max-cps", ["0", "-1", "0.0009", "17.0001", "1000.001", "nan", "17..20"]),
@@ -492,11 +482,8 @@ test "a bad reading limit is refused by name, and nothing is written" with scena
 test "the reading limits can be at the ends of their ranges" with scenarios {
   with_tool(() => {
     expect run_command("--max-cps 1000 --min-duration 1ms") == run_command("")
-    expect run_command("--length 3h --max-cps 0.001").stdout == ""
     expect run_command("--length 4h --max-cps 0.001")
       == printed([(713, 11_000_713, "Everything."), (11_002_455, 14_002_455, "Us?")])
-    expect run_command("--length 99h59m59.999s --min-duration 99h59m59.999s")
-      == refusal("the film is too short for a pause and a word, given --min-duration")
   })
 }
 
@@ -729,15 +716,6 @@ test "a silence that passes the film's end works like an earlier end" with scena
   ])
 }
 
-test "a film that silences leave no room in is too short" with scenarios {
-  with_tool(() => {
-    for silent in ["0s..9.9s", "0s..10s", "0s..99h59m59.999s", "0s..5s --silent 5.1s..9.9s"] {
-      expect run_command("--length 10s --silent {silent}")
-        == refusal("the film is too short for a pause and a word, given --silent")
-    }
-  })
-}
-
 // With no silence, the film runs out after "We're this?", which ends just where this one starts.
 test "a sentence keeps its words if it fits the film at the pace after a silence" with scenarios {
   arguments = "--seed 7 --length 2.5s --rate 0.1..10 --pause 0s --sentence-pause 100ms"
@@ -885,24 +863,39 @@ test "the chart draws no dialogue in a silence" with scenarios {
   })
 }
 
-test "a film that's too short for its --min-duration, or is all silence, is told so"
-    with scenarios {
+const too_short = "the film is too short for a pause and a word"
+
+test "a film is too short if a hold or silences leave no room for its first word" with scenarios {
+  (arguments, cause) = each(
+    ("--length 3s --sentence-pause 1s --min-duration 2001ms", "--min-duration"),
+    ("--length 5s --min-duration 833s", "--min-duration"),
+    ("--length 99h59m59.999s --min-duration 99h59m59.999s", "--min-duration"),
+    ("--length 3h --max-cps 0.001", "--max-cps"),
+    ("--length 10s --silent 0s..9.9s", "--silent"),
+    ("--length 10s --silent 0s..10s", "--silent"),
+    ("--length 10s --silent 0s..99h59m59.999s", "--silent"),
+    ("--length 10s --silent 0s..5s --silent 5.1s..9.9s", "--silent"),
+    ("--silent 0s..10m", "--silent"),
+  )
+
   with_tool(() => {
-    expect run_command("--length 5s --min-duration 833s")
-      == refusal("the film is too short for a pause and a word, given --min-duration")
-    expect run_command("--silent 0s..10m")
-      == refusal("the film is too short for a pause and a word, given --silent")
+    expect run_command(arguments) == refusal("{too_short}, given {cause}")
   })
+}
+
+test "a film with just the time to hold its first cue isn't too short" with scenarios {
+  expect_track("--length 3s --sentence-pause 1s --min-duration 2s", [
+    (1000, 3000, "Everything find careful yes careful."),
+  ])
 }
 
 test "\"too short\" names just those of the limits and --silent that were given" with scenarios {
   options = [("--max-cps", "17"), ("--min-duration", "833ms"), ("--silent", "0s..1ms")]
   given = options.filter(_ => each(false, true))
   arguments = given.map(((name, value)) => " {name} {value}").join("")
+  names = given.map(((name, _)) => name).join(" and ")
+  message = if given.is_empty() { too_short } else { "{too_short}, given {names}" }
   with_tool(() => {
-    run = run_command("--length 500ms{arguments}")
-    expect run.exit_code == 2 and run.stdout == "" and run.stderr.contains("too short")
-    expect run.stderr.count("--") == given.size
-    for (name, _) in given { expect run.stderr.contains(name) }
+    expect run_command("--length 500ms{arguments}") == refusal(message)
   })
 }
