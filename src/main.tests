@@ -1,17 +1,18 @@
-// These tests run the real main on a simulated machine.
+// These tests run the real main on a simulated machine. So do those in command/, which has a file
+// for each subject, and uses the helpers here.
 import server/scenarios { CommandResult, read_file, run_command, start_command }
 
-fn with_tool(scene: fn()) {
+pub fn with_tool(scene: fn()) {
   files: [(Str, [u8])] = [("words", "été no\nwhy\n"), ("empty", ""), ("bad", "no\nMr.\n")]
   scenarios.run(main, autostart: false, files: files, scene)
 }
 
-fn refusal(message: Str) -> CommandResult {
+pub fn refusal(message: Str) -> CommandResult {
   CommandResult { exit_code: 2, stderr: "pace: {message}\n" }
 }
 
 // A cue as another tool would read it from the file, using none of the program's code.
-data ReadCue { start: Int, end: Int, lines: List<Text> }
+pub data ReadCue { start: Int, end: Int, lines: List<Text> }
 
 fn read_time(stamp: Str) -> Int {
   expect stamp.size == 12 and stamp[2] == ':' and stamp[5] == ':' and stamp[8] == ','
@@ -20,7 +21,7 @@ fn read_time(stamp: Str) -> Int {
   ((parts[0] * 60 + parts[1]) * 60 + parts[2]) * 1000 + parts[3]
 }
 
-fn read_cues(file: Str) -> List<ReadCue> {
+pub fn read_cues(file: Str) -> List<ReadCue> {
   var cues = List<ReadCue>()
   blocks = file.strip_suffix("\n\n") else panic("no blank line ends the last cue")
   for block in blocks.split_text("\n\n") {
@@ -58,7 +59,12 @@ fn printed(cues: [ExpectedCue]) -> CommandResult {
 const key_header = "cue,start_ms,end_ms,characters,cps,breaks\n"
 
 // With `words`, the run has that word list. With `key`, it has to save a key that has those lines.
-fn expect_track(arguments: Str, cues: [ExpectedCue], words: Str? = none, key: List<Str>? = none) {
+pub fn expect_track(
+  arguments: Str,
+  cues: [ExpectedCue],
+  words: Str? = none,
+  key: List<Str>? = none,
+) {
   var command = Text(arguments)
   if words is not none { command += " --words w.txt" }
   if key is not none { command += " --key k.csv" }
@@ -128,24 +134,6 @@ test "the file keeps every rule, whatever the options" (request: Request) with s
   })
 }
 
-test "words that look like parts of SubRip, or have a mark inside, leave the file readable"
-    with scenarios {
-  with_tool(() => {
-    scenarios.write_file("odd", "2 -- > 00:00:01,000\r3.14\u{2028}u.s\u{85}so,so")
-    cues = read_cues(run_command("--words odd --max-chars 13 --length 2m").stdout)
-    for at, cue in cues {
-      expect 1 <= cue.lines.size <= 2
-      expect cue.lines.all(
-        line => not line.contains("-->") and line.bytes.all(byte => ' ' <= byte <= '~')
-      )
-
-      next = cues.get(at + 1) else continue
-      ends_sentence = cue.lines.join(" ").bytes.last() is some('.' | '?' | '!')
-      expect (next.start - cue.end >= 600) == ends_sentence
-    }
-  })
-}
-
 // What `--length 7s` prints.
 const seven_seconds = """
   1
@@ -181,170 +169,6 @@ test "options that can't make a track are refused" with scenarios {
     expect run_command("--max-chars 1")
       == refusal("--max-chars: must be at least 2, for a letter and a full stop (see --help)")
   })
-}
-
-fn ms_per_word(cue: ReadCue) -> Int { (cue.end - cue.start) / cue.lines.join(" ").words().count() }
-
-test "marked scenes set the pace of the file's cues" with scenarios {
-  with_tool(() => {
-    run = run_command("--length 6m --rate 1..5 --busy 0s..2m --quiet 2m..4m --busy 4m..1h")
-    for cue in read_cues(run.stdout) {
-      if 10_000 <= cue.start <= 110_000 or cue.start >= 250_000 { expect ms_per_word(cue) < 270 }
-      if 130_000 <= cue.start <= 230_000 { expect ms_per_word(cue) > 435 }
-    }
-  })
-}
-
-// At the default --rate, the top third starts at 3.13 words per second, or 319 ms a word.
-test "a scene that's far shorter than --scene-length is busy in its middle half" with scenarios {
-  with_tool(() => {
-    cues = read_cues(run_command("--seed 4 --scene-length 1h --busy 5m..6m").stdout)
-    middle = cues.filter(cue => 315_000 <= cue.start <= 345_000)
-    expect middle.size > 0 and middle.all(cue => ms_per_word(cue) <= 319)
-  })
-}
-
-test "a film that's marked busy from end to end has no slow cue" with scenarios {
-  with_tool(() => {
-    for seed in 0..100 {
-      cues = read_cues(run_command("--seed {seed} --length 30s --busy 0s..30s").stdout)
-      expect cues.all(cue => ms_per_word(cue) <= 319)
-    }
-  })
-}
-
-test "a short scene eases quickly, whatever the scene length" with scenarios {
-  expect_track("--seed 158 --length 18s --scene-length 1h --busy 6s..12s", [
-    (2152, 3715, "Enough a window,"),
-    (4071, 7717, "strange so mother said / truth from stranger."),
-    // This is in the scene's middle half, at over 3 words a second.
-    (8714, 9338, "I secret."),
-    (10_335, 14_392, "The can ask do she could do / after friend a but he so."),
-    (16_545, 17_586, "Until house."),
-  ])
-}
-
-test "two short scenes that touch ease together" with scenarios {
-  expect_track("--seed 256 --length 20s --busy 0s..8s --quiet 8s..14s", [
-    (1033, 4638, "Over believe understand ask let's kitchen / strange back secret keep so they?"),
-    (5675, 5979, "Mother,"),
-    (
-      6136,
-      10_098,
-      "some her impossible yes it's the leave / that's somewhere sorry stop must okay.",
-    ),
-    (12_358, 16_618, "Heard car can't come / why window could river,"),
-    (16_960, 18_910, "us keep can must."),
-  ])
-}
-
-test "a scene that passes the film's end eases by the part that's within it" with scenarios {
-  expect_track("--seed 118 --length 14s --quiet 6s..1h", [
-    (1077, 2657, "Train were then you window?"),
-    (
-      3734,
-      8109,
-      "Mother anyone your doctor he said after / already together night I her must your.",
-    ),
-    (10_146, 13_292, "Secret did changed captain / before together ready."),
-  ])
-}
-
-test "a scene that starts at 0 sets the opening pause" with scenarios {
-  expect_track("--length 9s --quiet 0s..9s", [
-    (1865, 4188, "Everything find careful yes careful."),
-    (6068, 8828, "Us forget we it need believe?"),
-  ])
-}
-
-test "a seed always gives this track, with scenes that have room for their easing" with scenarios {
-  expect_track("--seed 5 --length 16s --scene-length 15s --busy 1s..6s --quiet 7s..15.999s", [
-    (803, 3337, "Did would impossible to do / back take anyone maybe?"),
-    (4105, 6299, "Are let's she secret / understand everything no a."),
-    (7404, 10_707, "Had door must take try would where at,"),
-    (11_066, 14_619, "is try let's our together before nobody."),
-  ])
-}
-
-// How often the rate goes from the top third of 1..4 words per second to the bottom third, or back.
-fn count_swings(cues: [ReadCue]) -> Int {
-  extremes = cues.map(cue => ms_per_word(cue)).filter(ms => ms < 333 or ms > 500)
-  extremes.chunks_by(ms => ms < 333).size - 1
-}
-
-test "--scene-length sets how often the pace swings between busy and quiet" with scenarios {
-  seconds = each(20, 300)
-  with_tool(() => {
-    run = run_command("--rate 1..4 --length {60 * seconds}s --scene-length {seconds}s")
-    expect 20 <= count_swings(read_cues(run.stdout)) <= 40  // The film is 60 scene lengths long.
-  })
-}
-
-test "scenes that can't be played are refused" with scenarios {
-  with_tool(() => {
-    expect run_command("--busy 1m..3m --quiet 2m..4m")
-      == refusal("--busy and --quiet scenes can't overlap")
-    expect run_command("--busy 1m") == refusal("a --busy or --quiet scene must end after it starts")
-    expect run_command("--quiet 1h..2h")
-      == refusal("a --busy or --quiet scene must start before the film ends")
-  })
-}
-
-test "a word list that can't be used is refused" with scenarios {
-  with_tool(() => {
-    expect run_command("--words missing") == refusal("\"missing\": no such file or folder")
-    expect run_command("--words empty") == refusal("the word list has no words")
-    expect run_command("--words bad")
-      == refusal("\"Mr.\", on line 2 of the word list, would look like the end of a sentence")
-  })
-}
-
-test "a bare carriage return ends a line of the word list" with scenarios {
-  with_tool(() => {
-    scenarios.write_file("list", "one\rtwo\r\nthree\n\rMr.\r")
-    expect run_command("--words list")
-      == refusal("\"Mr.\", on line 5 of the word list, would look like the end of a sentence")
-  })
-}
-
-test "a word list that's separated by commas is refused" with scenarios {
-  reason = "ends in a comma or a like mark (words are separated by spaces or line breaks)"
-  with_tool(() => {
-    scenarios.write_file("list", "apple, pear, plum\n")
-    expect run_command("--words list -o film.srt --chart pace.svg")
-      == refusal("\"apple,\", on line 1 of the word list, {reason}")
-    expect read_file("film.srt") is none and read_file("pace.svg") is none
-
-    scenarios.write_file("list", "1,000 10:30\n\"no;\"\n")
-    expect run_command("--words list")
-      == refusal("\"\"no;\"\", on line 2 of the word list, {reason}")
-  })
-}
-
-test "a Hangul filler doesn't hide a word's mark" with scenarios {
-  (word, reason) = each(
-    ("end.\u{3164}", "would look like the end of a sentence"),
-    ("pear,\u{3164}", "ends in a comma or a like mark"),
-  )
-
-  with_tool(() => {
-    scenarios.write_file("w.txt", "stop\n{word}\n")
-    run = run_command("--words w.txt --length 5s")
-    expect run.exit_code == 2 and run.stdout == ""
-    expect run.stderr.contains("on line 2 of the word list, {reason}")
-  })
-}
-
-test "a comma or a colon inside a word is written as given" with scenarios {
-  arguments = "--length 6s --rate 2.5 --pause 100ms --sentence-pause 1s"
-  expect_track(
-    arguments,
-    [
-      (1000, 3000, "10:30 10:30 10:30 10:30 10:30."),
-      (4000, 6000, "1,000 1,000 1,000 1,000 1,000?"),
-    ],
-    words: "1,000 10:30\n",
-  )
 }
 
 test "the chart is saved, and leaves the track as it was" with scenarios {
