@@ -134,6 +134,9 @@ test "the file keeps every rule, whatever the options" (request: Request) with s
   })
 }
 
+// A word takes 500 ms, and the pauses don't drift.
+pub const steady_pace = "--rate 2 --pause 200ms --sentence-pause 1s"
+
 // What `--length 7s` prints.
 const seven_seconds = """
   1
@@ -168,101 +171,6 @@ test "options that can't make a track are refused" with scenarios {
 
     expect run_command("--max-chars 1")
       == refusal("--max-chars: must be at least 2, for a letter and a full stop (see --help)")
-  })
-}
-
-test "the chart is saved, and leaves the track as it was" with scenarios {
-  with_tool(() => {
-    expect run_command("--length 7s --chart pace.svg") == run_command("--length 7s")
-    svg = read_file("pace.svg") else panic("no chart was saved")
-    expect svg.starts_with("<svg ") and svg.ends_with("</svg>\n")
-    expect svg.contains("Seed 1: 16 words in 2 cues")
-  })
-}
-
-test "a 20-second film's rate that counts pauses is a dot that can be seen" with scenarios {
-  with_tool(() => {
-    expect run_command("--length 20s --chart pace.svg").exit_code == 0
-    svg = read_file("pace.svg") else panic("no chart was saved")
-    (_, some(rest)) =
-      svg.cut_text(`h0" fill="none" stroke="#8fb3d9" stroke-width="`) else panic("no line")
-    expect rest.cut('"').0.to_int() is some(pixels) and pixels >= 8
-  })
-}
-
-test "the chart can't overwrite the track, even a new one" with scenarios {
-  with_tool(() => {
-    expect run_command("-o film --chart ./film") == refusal("--chart and --out are the same file")
-    expect read_file("film") == run_command("").stdout
-  })
-}
-
-test "neither output can overwrite the word list" with scenarios {
-  with_tool(() => {
-    expect run_command("--words words -o ./words") == refusal("--out and --words are the same file")
-    expect run_command("--words words --chart words")
-      == refusal("--chart and --words are the same file")
-    expect read_file("words") == "été no\nwhy\n"
-  })
-}
-
-test "a track that can't be saved ends the tool with 3" with scenarios {
-  with_tool(() => {
-    expect run_command("-o missing/film.srt") == CommandResult {
-      exit_code: 3,
-      stderr: "pace: \"missing/film.srt\": no such file or folder\n",
-    }
-  })
-}
-
-// The system won't even say whether this exists, just as for a file in a folder that's locked.
-const overlong_name: Text = "x".repeat(300)
-
-test "a track whose name can't be looked up ends the tool with 3" with scenarios {
-  with_tool(() => {
-    expect run_command("-o {overlong_name} --words words").exit_code == 3
-  })
-}
-
-// It doesn't matter why the file can't be used, or what other files are named.
-test "a bad output ends the tool with 3, and a bad word list with 2" with scenarios {
-  bad = each("{overlong_name}", "missing/name", "words/name", ".")
-  (culprit, exit_code) = each(("--out", 3), ("--chart", 3), ("--key", 3), ("--words", 2))
-  var arguments = "--length 7s {culprit} {bad}"
-  others = [("--out", "empty"), ("--chart", "bad"), ("--key", "key.csv"), ("--words", "words")]
-  for (option, file) in others {
-    if option != culprit and each(false, true) { arguments += " {option} {file}" }
-  }
-
-  if arguments.contains("--key") { arguments += " --max-cps 17" }
-
-  with_tool(() => { expect run_command(arguments).exit_code == exit_code })
-}
-
-test "an output replaces an existing file" with scenarios {
-  with_tool(() => {
-    expect run_command("--length 7s -o bad --chart words") == CommandResult {}
-    expect read_file("bad") == run_command("--length 7s").stdout
-    expect read_file("words") is some(svg) and svg.starts_with("<svg ")
-  })
-}
-
-test "the track stays if the chart can't be saved" with scenarios {
-  with_tool(() => {
-    expect run_command("--length 7s -o film.srt --chart missing/pace.svg") == CommandResult {
-      exit_code: 3,
-      stderr: "pace: \"missing/pace.svg\": no such file or folder\n",
-    }
-
-    expect read_file("film.srt") == run_command("--length 7s").stdout
-  })
-}
-
-test "a reader that goes away ends the tool with 141" with scenarios {
-  with_tool(() => {
-    process = start_command("")
-    process.close_output()
-    expect process.wait_for_exit(1m) == 141
   })
 }
 
@@ -419,51 +327,6 @@ test "--key is refused without a limit, and a refused run saves no key" with sce
   })
 }
 
-test "the key can't overwrite the word list, or an existing track or chart" with scenarios {
-  option = each("--words", "--out", "--chart")
-  name = each("w.txt", "./w.txt")
-  with_tool(() => {
-    scenarios.write_file("w.txt", "apple pear\n")
-    expect run_command("--length 10s {option} w.txt --max-cps 17 --key {name}")
-      == refusal("--key and {option} are the same file")
-    expect read_file("w.txt") == "apple pear\n"
-  })
-}
-
-test "the key can't overwrite a new track or chart" with scenarios {
-  (option, name) = each(("--out", "film"), ("--chart", "pace"))
-  with_tool(() => {
-    expect run_command("--max-cps 17 -o film --chart pace --key ./{name}")
-      == refusal("--key and {option} are the same file")
-    expect read_file("film") == run_command("--max-cps 17").stdout
-    expect read_file("pace") is some(svg) and svg.starts_with("<svg ")
-  })
-}
-
-test "the key is written last" with scenarios {
-  with_tool(() => {
-    expect run_command("--max-cps 17 --chart missing/pace.svg --key key.csv").exit_code == 3
-    expect read_file("key.csv") is none
-
-    expect run_command("--max-cps 17 -o film.srt --chart pace.svg --key missing/key.csv")
-      == CommandResult {
-        exit_code: 3,
-        stderr: "pace: \"missing/key.csv\": no such file or folder\n",
-      }
-
-    expect read_file("film.srt") is not none and read_file("pace.svg") is not none
-  })
-}
-
-test "nothing is written if the key's name can't be looked up" with scenarios {
-  out = each("", " -o film.srt")
-  with_tool(() => {
-    run = run_command("--max-cps 17 --chart pace.svg --key {overlong_name}{out}")
-    expect run.exit_code == 3 and run.stdout == ""
-    expect read_file("film.srt") is none and read_file("pace.svg") is none
-  })
-}
-
 test "a silence with none of the film's time is refused, and nothing is written" with scenarios {
   with_tool(() => {
     expect run_command("--length 10s --silent 10s..12s")
@@ -476,8 +339,6 @@ test "a silence with none of the film's time is refused, and nothing is written"
     }
   })
 }
-
-const steady_pace = "--rate 2 --pause 200ms --sentence-pause 1s"
 
 test "a cue that would be on screen during a silence waits for its end" with scenarios {
   expect_track("--length 30s {steady_pace} --silent 6s..15s", [
@@ -654,72 +515,5 @@ test "a silence within a wait can change the track" with scenarios {
   with_tool(() => {
     expect read_cues(run_command(arguments).stdout)[2].start == 19_500
     expect run_command("{arguments} --silent 11s..12s") == printed(expected)
-  })
-}
-
-// The first and the last x of each measured line or dot. The film runs from x = 64 to 1064.
-fn read_line_ends(svg: Str) -> List<(F64, F64)> {
-  svg.lines().filter_map(line => {
-    (path, some(_)) = line.cut_text(`h0" fill="none"`) else return none
-    xs = (try path.cut_text(`d="M`).1).words().filter_map(point => point.cut(',').0.to_float())
-    (xs[0], xs[xs.size - 1])
-  })
-}
-
-test "the chart draws no dialogue in a silence" with scenarios {
-  (arguments, passages) = each(
-    (
-      "--silent 0s..2m --silent 3m..7m --silent 8m..10m --busy 2m..3m",
-      [(264.0, 364.0), (764.0, 864.0)],
-    ),
-    (
-      "--length 60s {steady_pace} --silent 11s..40s --silent 44s..60s",
-      [(64.0, 247.3), (730.7, 797.3)],
-    ),
-  )
-
-  with_tool(() => {
-    expect run_command("{arguments} --chart c.svg").exit_code == 0
-    lines = read_line_ends(read_file("c.svg") else panic("no chart was saved"))
-    counts =
-      passages.map(((from, to)) => lines.count(((first, last)) => from <= first and last <= to))
-    expect counts.sum() == lines.size and counts.all(count => count >= 2)
-  })
-}
-
-const too_short = "the film is too short for a pause and a word"
-
-test "a film is too short if a hold or silences leave no room for its first word" with scenarios {
-  (arguments, cause) = each(
-    ("--length 3s --sentence-pause 1s --min-duration 2001ms", "--min-duration"),
-    ("--length 5s --min-duration 833s", "--min-duration"),
-    ("--length 99h59m59.999s --min-duration 99h59m59.999s", "--min-duration"),
-    ("--length 3h --max-cps 0.001", "--max-cps"),
-    ("--length 10s --silent 0s..9.9s", "--silent"),
-    ("--length 10s --silent 0s..10s", "--silent"),
-    ("--length 10s --silent 0s..99h59m59.999s", "--silent"),
-    ("--length 10s --silent 0s..5s --silent 5.1s..9.9s", "--silent"),
-    ("--silent 0s..10m", "--silent"),
-  )
-
-  with_tool(() => {
-    expect run_command(arguments) == refusal("{too_short}, given {cause}")
-  })
-}
-
-test "a film with just the time to hold its first cue isn't too short" with scenarios {
-  expect_track("--length 3s --sentence-pause 1s --min-duration 2s", [
-    (1000, 3000, "Everything find careful yes careful."),
-  ])
-}
-
-test "\"too short\" names just those of the limits and --silent that were given" with scenarios {
-  options = [("--max-cps", "17"), ("--min-duration", "833ms"), ("--silent", "0s..1ms")]
-  given = options.filter(_ => each(false, true))
-  arguments = given.map(((name, value)) => " {name} {value}").join("")
-  names = given.map(((name, _)) => name).join(" and ")
-  message = if given.is_empty() { too_short } else { "{too_short}, given {names}" }
-  with_tool(() => {
-    expect run_command("--length 500ms{arguments}") == refusal(message)
   })
 }

@@ -1,0 +1,52 @@
+// The chart that --chart saves.
+import server/scenarios { read_file, run_command }
+import ../main { steady_pace, with_tool }
+
+// The first and the last x of each measured line or dot. The film runs from x = 64 to 1064.
+fn read_line_ends(svg: Str) -> List<(F64, F64)> {
+  svg.lines().filter_map(line => {
+    (path, some(_)) = line.cut_text(`h0" fill="none"`) else return none
+    xs = (try path.cut_text(`d="M`).1).words().filter_map(point => point.cut(',').0.to_float())
+    (xs[0], xs[xs.size - 1])
+  })
+}
+
+test "the chart is saved, and leaves the track as it was" with scenarios {
+  with_tool(() => {
+    expect run_command("--length 7s --chart pace.svg") == run_command("--length 7s")
+    svg = read_file("pace.svg") else panic("no chart was saved")
+    expect svg.starts_with("<svg ") and svg.ends_with("</svg>\n")
+    expect svg.contains("Seed 1: 16 words in 2 cues")
+  })
+}
+
+test "a 20-second film's rate that counts pauses is a dot that can be seen" with scenarios {
+  with_tool(() => {
+    expect run_command("--length 20s --chart pace.svg").exit_code == 0
+    svg = read_file("pace.svg") else panic("no chart was saved")
+    (_, some(rest)) =
+      svg.cut_text(`h0" fill="none" stroke="#8fb3d9" stroke-width="`) else panic("no line")
+    expect rest.cut('"').0.to_int() is some(pixels) and pixels >= 8
+  })
+}
+
+test "the chart draws no dialogue in a silence" with scenarios {
+  (arguments, passages) = each(
+    (
+      "--silent 0s..2m --silent 3m..7m --silent 8m..10m --busy 2m..3m",
+      [(264.0, 364.0), (764.0, 864.0)],
+    ),
+    (
+      "--length 60s {steady_pace} --silent 11s..40s --silent 44s..60s",
+      [(64.0, 247.3), (730.7, 797.3)],
+    ),
+  )
+
+  with_tool(() => {
+    expect run_command("{arguments} --chart c.svg").exit_code == 0
+    lines = read_line_ends(read_file("c.svg") else panic("no chart was saved"))
+    counts =
+      passages.map(((from, to)) => lines.count(((first, last)) => from <= first and last <= to))
+    expect counts.sum() == lines.size and counts.all(count => count >= 2)
+  })
+}
