@@ -1,6 +1,6 @@
 // These tests run the real main on a simulated machine. So do those in command/, which has a file
 // for each subject, and uses the helpers here.
-import server/scenarios { CommandResult, read_file, run_command, start_command }
+import server/scenarios { CommandResult, read_file, run_command }
 
 // A word takes 500 ms, and the pauses don't drift.
 pub const steady_pace = "--rate 2 --pause 200ms --sentence-pause 1s"

@@ -1,6 +1,8 @@
 // The chart that --chart saves.
-import server/scenarios { read_file, run_command }
-import ../main { steady_pace, with_tool }
+import server/scenarios { CommandResult, read_file, run_command }
+import ../main { key_header, steady_pace, with_tool }
+
+const three_panels: Str = embed "three_panels.svg"
 
 // The first and the last x of each measured line or dot. The film runs from x = 64 to 1064.
 fn read_line_ends(svg: Str) -> List<(F64, F64)> {
@@ -17,6 +19,19 @@ test "the chart is saved, and leaves the track as it was" with scenarios {
     svg = read_file("pace.svg") else panic("no chart was saved")
     expect svg.starts_with("<svg ") and svg.ends_with("</svg>\n")
     expect svg.contains("Seed 1: 16 words in 2 cues")
+  })
+}
+
+// The chart has a scene, a silence with a label and one without, dots, and every legend entry.
+test "a seed always gives this chart, and this key" with scenarios {
+  arguments = "--seed 2 --length 24s --rate 2.5 --pause 100ms --sentence-pause 1s"
+    + " --max-cps 12 --min-duration 900ms --fault-every 2"
+    + " --busy 0s..6s --silent 12s..12.5s --silent 22s..24s"
+  with_tool(() => {
+    expect run_command("{arguments} -o f.srt --chart c.svg --key k.csv") == CommandResult {}
+    expect read_file("c.svg") == three_panels
+    expect read_file("k.csv")
+      == "{key_header}3,7450,10650,42,13.125,cps\n5,14400,16000,22,13.750,cps\n"
   })
 }
 

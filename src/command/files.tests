@@ -1,6 +1,6 @@
 // Which outputs are written, in what order, and that no file has two jobs.
 import server/scenarios { CommandResult, read_file, run_command, start_command }
-import ../main { refusal, with_tool }
+import ../main { printed, refusal, steady_pace, with_tool }
 
 // The system won't even say whether this exists, just as for a file in a folder that's locked.
 const overlong_name: Text = "x".repeat(300)
@@ -50,6 +50,21 @@ test "the key can't overwrite a new track or chart" with scenarios {
   })
 }
 
+test "of several clashes, the one that the outputs would meet first is refused" with scenarios {
+  (files, names) = each(
+    ("--words words --key words --chart words -o ./words", "--out and --words"),
+    ("--words words --key words --chart words", "--chart and --words"),
+    ("--words words --key bad --chart words -o bad", "--chart and --words"),
+    ("--words words --key words --chart bad -o bad", "--chart and --out"),
+    ("--key bad --chart bad -o bad", "--chart and --out"),
+  )
+
+  with_tool(() => {
+    expect run_command("--max-cps 17 {files}") == refusal("{names} are the same file")
+    expect read_file("words") == "été no\nwhy\n" and read_file("bad") == "no\nMr.\n"
+  })
+}
+
 test "a track that can't be saved ends the tool with 3" with scenarios {
   with_tool(() => {
     expect run_command("-o missing/film.srt") == CommandResult {
@@ -67,6 +82,22 @@ test "the track stays if the chart can't be saved" with scenarios {
     }
 
     expect read_file("film.srt") == run_command("--length 7s").stdout
+  })
+}
+
+test "the track is still printed if a later output fails or is refused" with scenarios {
+  arguments = "--length 4s {steady_pace}"
+  stdout = printed([(1000, 3500, "Everything find careful yes careful.")]).stdout
+  with_tool(() => {
+    expect run_command("{arguments} --chart missing/c.svg") == CommandResult {
+      exit_code: 3,
+      stdout,
+      stderr: "pace: \"missing/c.svg\": no such file or folder\n",
+    }
+
+    expect run_command("{arguments} --max-cps 17 --chart c --key ./c")
+      == CommandResult { ..refusal("--key and --chart are the same file"), stdout }
+    expect read_file("c") is some(svg) and svg.starts_with("<svg ")
   })
 }
 

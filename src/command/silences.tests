@@ -63,6 +63,30 @@ test "a hold counts toward waiting for a silence, and the key has the times afte
   )
 }
 
+test "the whole sentence waits if a later cue's wait would be as long as a sentence pause"
+    with scenarios {
+  expect_track("--length 30s {steady_pace} --silent 18s..19s", [
+    (1000, 3500, "Everything find careful yes careful."),
+    (4500, 10_000, "Us forget we it need believe / close had we're because must?"),
+    // This would have run from 11,000 to 18,000.
+    (19_000, 26_000, "I truth can't I'm how while to mother / should said them I forget where,"),
+    (26_200, 28_700, "isn't go come last don't."),
+  ])
+}
+
+test "a later cue waits by itself if that's a millisecond less than a sentence pause"
+    with scenarios {
+  expect_track("--length 30s {steady_pace} --silent 18s..18.999s", [
+    (1000, 3500, "Everything find careful yes careful."),
+    (4500, 10_000, "Us forget we it need believe / close had we're because must?"),
+    (11_000, 18_000, "I truth can't I'm how while to mother / should said them I forget where,"),
+    // Only this has to wait.
+    (18_999, 21_499, "isn't go come last don't."),
+    (22_499, 27_999, "Yes good to still so wait road / happened already would okay,"),
+    (28_199, 29_699, "late bring mother."),
+  ])
+}
+
 // With only the later silence, the third cue waits from 10 seconds until 19.5.
 test "a silence within a wait can change the track" with scenarios {
   arguments = "--length 30s {steady_pace} --silent 19s..19.5s"
@@ -167,6 +191,15 @@ test "a sentence that has waited loses words at a silence that reaches the film'
     (4500, 10_000, "Us forget we it need believe / close had we're because must?"),
     // Its other words aren't said.
     (40_000, 44_000, "I truth can't I'm how while to mother."),
+  ])
+}
+
+test "a sentence that loses words is timed afresh, and may not need to wait" with scenarios {
+  silent = "--silent 3.5s..3.7s --silent 4.5s..5.5s"
+  expect_track("--seed 18 --length 7s {steady_pace} --max-chars 20 {silent}", [
+    // With all of its words, this waited until 5500, and ran out of film.
+    (1000, 3500, "Little will / bring the night."),
+    (5500, 7000, "On without stranger."),
   ])
 }
 
