@@ -21,12 +21,12 @@ pub fn generate(film: Film, word_list: Str) -> Track uses nothing {
 
   vocabulary = Vocabulary.parse(word_list, film.limits.max_chars)
   var rng = random.new(film.seed), spoken = Track(film.limits)
-  pace = Tempo(edit rng, film.scene_length, film.schedule)
+  tempo = Tempo(edit rng, film.scene_length, film.schedule)
   var next = Sentence.draw(edit rng, vocabulary)
   loop {
-    decreases film.limits.film_length - spoken.silent_from()
+    decreases film.limits.film_length - spoken.spoken_until()
 
-    next = match say(edit spoken, next, pace) {
+    next = match say(edit spoken, next, tempo) {
       :said => Sentence.draw(edit rng, vocabulary)
       :split(rest) => rest
       :out_of_time => return spoken
@@ -39,20 +39,20 @@ type Outcome = said | split(Sentence) | out_of_time
 
 // A sentence that runs out of film loses words until it fits. The answer is only `out_of_time` if
 // there's no time for any of it.
-fn say(edit spoken: Track, take whole: Sentence, pace: Tempo) -> Outcome {
+fn say(edit spoken: Track, take whole: Sentence, tempo: Tempo) -> Outcome {
   proved require spoken.is_finished()
   claim spoken.limits == old spoken.limits
   claim if result is :out_of_time {
     spoken.cues == old spoken.cues and spoken.is_full()
   } else {
-    spoken.is_finished() and spoken.silent_from() > (old spoken).silent_from()
+    spoken.is_finished() and spoken.spoken_until() > (old spoken).spoken_until()
   }
 
   var shown = whole, may_split = true
   loop {
-    decreases shown.word_count()
+    decreases sentence.words_in(shown)
 
-    outcome = say_outside_silences(edit spoken, shown, may_split, pace)
+    outcome = say_outside_silences(edit spoken, shown, may_split, tempo)
     if outcome is not :out_of_time { return outcome }
     shown = shown.shortened() else return :out_of_time
     may_split = false
@@ -64,35 +64,35 @@ fn say_outside_silences(
   edit spoken: Track,
   shown: Sentence,
   may_split: Bool,
-  pace: Tempo,
+  tempo: Tempo,
 ) -> Outcome {
   proved require spoken.is_finished()
   claim spoken.limits == old spoken.limits
   claim if result is :out_of_time {
-    spoken.cues == old spoken.cues and (shown.word_count() != 1 or spoken.is_full())
+    spoken.cues == old spoken.cues and (sentence.words_in(shown) != 1 or spoken.is_full())
   } else {
-    spoken.is_finished() and spoken.silent_from() > (old spoken).silent_from()
+    spoken.is_finished() and spoken.spoken_until() > (old spoken).spoken_until()
   }
 
   captions = captions_of(shown, spoken.limits.max_chars)
-  earliest = spoken.next_start(pace)
+  earliest = spoken.next_start(tempo)
   var start = earliest
   loop {
     invariant spoken.limits == old spoken.limits and spoken.cues == old spoken.cues
 
     // A word has only been made to wait past times that had no room for it.
-    invariant if shown.word_count() == 1 {
+    invariant if sentence.words_in(shown) == 1 {
       every time in earliest..start { track.is_cramped(time, spoken.limits) }
     }
 
     decreases ranges.max_ms - start
 
-    match spoken.add_all(captions, start, pace) {
+    match spoken.add_all(captions, start, tempo) {
       :added => return :said
       :out_of_time => return :out_of_time
       :waits_for(silence) => {
         if may_split and start > earliest {
-          if say_first_words(edit spoken, shown, start, pace) is some(rest) { return :split(rest) }
+          if say_first_words(edit spoken, shown, start, tempo) is some(rest) { return :split(rest) }
         }
 
         start = silence.high
@@ -103,19 +103,19 @@ fn say_outside_silences(
 
 // Makes a sentence of as many of the first words as fit at just this time, and returns the others.
 // Returns none if no word fits.
-fn say_first_words(edit spoken: Track, whole: Sentence, start: Int, pace: Tempo) -> Sentence? {
+fn say_first_words(edit spoken: Track, whole: Sentence, start: Int, tempo: Tempo) -> Sentence? {
   proved require spoken.is_finished() and spoken.may_start(start)
   claim spoken.limits == old spoken.limits
   claim if result is none {
     spoken.cues == old spoken.cues
   } else {
-    spoken.is_finished() and spoken.silent_from() > (old spoken).silent_from()
+    spoken.is_finished() and spoken.spoken_until() > (old spoken).spoken_until()
   }
 
-  for count in reverse 1..whole.count_words() {
+  for count in reverse 1..whole.word_count() {
     (first, rest) = whole.split_after(count)
     captions = captions_of(first, spoken.limits.max_chars)
-    if spoken.add_all(captions, start, pace) is :added { return rest }
+    if spoken.add_all(captions, start, tempo) is :added { return rest }
   }
 
   none
@@ -128,7 +128,7 @@ fn captions_of(shown: Sentence, max_chars: Int) -> List<Caption> {
   }
 
   claim result.last() is some(last) and layout.is_finished(last.lines)
-  claim if shown.word_count() == 1 { result.size == 1 and layout.is_one_word(result[0]) }
+  claim if sentence.words_in(shown) == 1 { result.size == 1 and layout.is_one_word(result[0]) }
 
   var captions = List<Caption>()
   for phrase in shown.written() {

@@ -105,17 +105,17 @@ test "a cue takes the rate at its start, and a pause the pace at the end of the 
   scene = TimeRange { low: 20_000, high: 40_000 }
   film = Film { ..film_of(seed, minute), scene_length, schedule: Schedule([scene], [], minute) }
   var rng = random.new(seed)
-  pace = Tempo(edit rng, scene_length, film.schedule)
+  tempo = Tempo(edit rng, scene_length, film.schedule)
   pacing = film.limits.pacing
 
-  var pause = pacing.sentence_pause, silent_from: Ms = 0
+  var pause = pacing.sentence_pause, spoken_until: Ms = 0
   for cue in cues_of(film) {
-    expect cue.start - silent_from == pause.at(pace.pause_level(silent_from))
+    expect cue.start - spoken_until == pause.at(tempo.pause_level(spoken_until))
     words = cue.caption.lines.join(" ").words().count()
-    rate = pacing.rate.at(pace.rate_level(cue.start))
+    rate = pacing.rate.at(tempo.rate_level(cue.start))
     expect F64(cue.end - cue.start) == (F64(1_000_000 * words) / F64(rate.units)).round()
     pause = if cue.ends_sentence() { pacing.sentence_pause } else { pacing.pause }
-    silent_from = cue.end
+    spoken_until = cue.end
   }
 }
 
@@ -131,7 +131,7 @@ test "a zero-width space isn't spoken as a word" {
 
 // A slow model of the timing, which shares only the drawn sentences, the layout of a phrase and the
 // pace with the code. It times the whole track afresh for each sentence that it tries.
-data Model { limits: Limits, silent: List<TimeRange>, pace: Tempo }
+data Model { limits: Limits, silent: List<TimeRange>, tempo: Tempo }
 
 // `waits` has the time that a cue waited for, by its place in the track.
 data Script { captions: List<Caption> = [], waits: Map<Int, Ms> = Map(), cues: List<Cue> = [] }
@@ -139,8 +139,8 @@ data Script { captions: List<Caption> = [], waits: Map<Int, Ms> = Map(), cues: L
 fn model_cues(film: Film, silent: [TimeRange] = []) -> List<Cue> {
   listed = Vocabulary.parse(vocabulary.built_in, film.limits.max_chars)
   var rng = random.new(film.seed), script = Script {}, words = List<Text>()
-  pace = Tempo(edit rng, film.scene_length, film.schedule)
-  model = Model { limits: film.limits, silent, pace }
+  tempo = Tempo(edit rng, film.scene_length, film.schedule)
+  model = Model { limits: film.limits, silent, tempo }
   loop {
     if words.is_empty() {
       words = Sentence.draw(edit rng, listed).written().flat_map(each => each)
@@ -215,7 +215,7 @@ fn Model.timed(self, take script: Script, may_move: Bool = true) -> (Script?, Li
   opening = script.cues.size
   var waits = script.waits, starts = List<Ms>()
   loop {
-    cues = model_pass(script.captions, @limits, waits, @pace) else return (none, starts)
+    cues = model_pass(script.captions, @limits, waits, @tempo) else return (none, starts)
     at = cues.find_where(cue => @silent.any(span => overlaps(cue, span))) else {
       if cues.any(cue => cue.end > @limits.film_length) { return (none, starts) }
       return (Script { ..script, waits, cues }, starts)
@@ -234,12 +234,17 @@ fn Model.timed(self, take script: Script, may_move: Bool = true) -> (Script?, Li
   }
 }
 
-fn model_pass(captions: [Caption], limits: Limits, waits: Map<Int, Ms>, pace: Tempo) -> List<Cue>? {
+fn model_pass(
+  captions: [Caption],
+  limits: Limits,
+  waits: Map<Int, Ms>,
+  tempo: Tempo,
+) -> List<Cue>? {
   var cues = List<Cue>(), pause = limits.pacing.sentence_pause, end: Ms = 0, counted = 0
   for at, caption in captions {
-    start = try Ms.of(max(end + pause.at(pace.pause_level(end)), waits.get(at) else 0))
+    start = try Ms.of(max(end + pause.at(tempo.pause_level(end)), waits.get(at) else 0))
     text = caption.lines.join(" ")
-    rate = limits.pacing.rate.at(pace.rate_level(start))
+    rate = limits.pacing.rate.at(tempo.rate_level(start))
     var length = try (F64(1_000_000 * text.words().count()) / F64(rate.units)).round().to_int()
     characters = caption.lines.join("").char_list().size
     if model_breaks(limits.reading, characters, length) { counted += 1 }
@@ -269,9 +274,9 @@ fn overlaps(cue: Cue, span: TimeRange) -> Bool {
   max(cue.start, span.low) < min(cue.end, span.high)
 }
 
-fn model_breaks(limits: ReadingLimits, characters: Int, length: Int) -> Bool {
-  (limits.max_cps is some(cps) and characters * 1_000_000 > cps.units * length)
-    or (limits.min_duration is some(shortest) and length < shortest)
+fn model_breaks(reading: ReadingLimits, characters: Int, length: Int) -> Bool {
+  (reading.max_cps is some(cps) and characters * 1_000_000 > cps.units * length)
+    or (reading.min_duration is some(shortest) and length < shortest)
 }
 
 // These lie around the cues' own speeds and lengths, so that some cues are held and some aren't.

@@ -1,9 +1,9 @@
 import ./layout { Caption }
 
 // The key's lines after the header, for cues of 17 characters that each start at 0.
-fn listed(lengths: [ranges.Ms], limits: ReadingLimits) -> Text {
+fn listed(lengths: [ranges.Ms], reading: ReadingLimits) -> Text {
   caption = Caption { lines: ["Été, 猫 et", "thé, où?"] }
-  key = encode(lengths.map(end => Cue { start: 0, end, caption }), limits)
+  key = encode(lengths.map(end => Cue { start: 0, end, caption }), reading)
   key.strip_prefix("cue,start_ms,end_ms,characters,cps,breaks\n") else panic("no header")
 }
 

@@ -16,12 +16,14 @@ pub type Rate = Thousandths where 0.001 <= it <= 1000
 pub const top_level = 1_000_000
 pub type Level = Int where 0 <= it <= top_level
 
-// A range of times that includes both ends, written as 80ms..1.5s.
+// Two times, written as 80ms..1.5s. As a range of pauses, it includes both. As a stretch of the
+// film, such as a silence or a scene, it lasts from `low` until just before `high`.
 pub data TimeRange { low: Ms, high: Ms } where low <= high
 
 // A range of speaking rates that includes both ends, written as 1.8..3.6.
 pub data RateRange { low: Rate, high: Rate } where low <= high
 
+// The ranges that the user asked for. A Tempo picks a place in each, at each moment of the film.
 pub data Pacing { rate: RateRange, pause: TimeRange, sentence_pause: TimeRange }
   where pause.high < sentence_pause.low
 

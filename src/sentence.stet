@@ -13,15 +13,15 @@ spec fn is_bare_phrase(words: [Text]) -> Bool {
   words.size > 0 and every word in words { is_bare_word(word) }
 }
 
-pub spec fn Sentence.word_count(self) -> Int { @phrases.sum(phrase => phrase.size) }
+pub spec fn words_in(sentence: Sentence) -> Int { sentence.phrases.sum(phrase => phrase.size) }
 
-pub fn Sentence.count_words(self) -> Int {
-  claim result == @word_count()
+pub fn Sentence.word_count(self) -> Int {
+  claim result == words_in(self)
 
   @phrases.sum(phrase => phrase.size)
 }
 
-spec fn words_in(phrases: [List<Text>]) -> [Text] { phrases.flat_map(phrase => phrase) }
+spec fn all_words(phrases: [List<Text>]) -> [Text] { phrases.flat_map(phrase => phrase) }
 
 // How often a sentence has 1, 2 or 3 phrases, and a phrase has 1 to 14 words.
 const phrase_count_weights = [62.0, 29.0, 9.0]
@@ -51,7 +51,7 @@ fn draw_index(edit rng: random.Rng, weights: [F64]) -> Int {
 pub fn Sentence.written(self) -> List<List<Text>> {
   claim every phrase in result { layout.is_phrase(phrase) }
   claim result.last() is some(last) and layout.is_finished(last)
-  claim if @word_count() == 1 { result.size == 1 and result[0].size == 1 }
+  claim if words_in(self) == 1 { result.size == 1 and result[0].size == 1 }
 
   var phrases = copy @phrases
   phrases[0][0] = capitalized(phrases[0][0])
@@ -64,8 +64,8 @@ pub fn Sentence.written(self) -> List<List<Text>> {
 
 // Returns the sentence without its last word, or none if that's its only word.
 pub fn Sentence.shortened(self) -> Sentence? {
-  claim (result is none) == (@word_count() == 1)
-  claim if result is some(shorter) { shorter.word_count() == @word_count() - 1 }
+  claim (result is none) == (words_in(self) == 1)
+  claim if result is some(shorter) { words_in(shorter) == words_in(self) - 1 }
 
   var phrases = copy @phrases
   last = phrases.size - 1
@@ -77,14 +77,14 @@ pub fn Sentence.shortened(self) -> Sentence? {
 // Returns the first `count` words as a sentence with a full stop, and the others as one with this
 // sentence's end mark.
 pub fn Sentence.split_after(self, count: Int) -> (Sentence, Sentence) {
-  proved require 0 < count < @word_count()
-  claim words_in(result.0.phrases) + words_in(result.1.phrases) == words_in(@phrases)
-  claim result.0.word_count() == count
+  proved require 0 < count < words_in(self)
+  claim all_words(result.0.phrases) + all_words(result.1.phrases) == all_words(@phrases)
+  claim words_in(result.0) == count
   claim result.0.end_mark == "." and result.1.end_mark == @end_mark
 
   var first = List<List<Text>>(), rest = List<List<Text>>(), wanted = count
   for at, phrase in @phrases {
-    invariant words_in(first) + words_in(rest) == words_in(@phrases[..at])
+    invariant all_words(first) + all_words(rest) == all_words(@phrases[..at])
     invariant wanted == 0 or rest.is_empty()
     invariant first.sum(each => each.size) + wanted == count
     invariant first.sum(each => each.size) + rest.sum(each => each.size)

@@ -60,26 +60,26 @@ spec fn keeps_rate(cue: Cue, pacing: Pacing) -> Bool {
   (half_ms - 1) * pacing.rate.low.units <= scaled_words <= (half_ms + 1) * pacing.rate.high.units
 }
 
-pub spec fn is_readable(cue: Cue, limits: ReadingLimits) -> Bool {
-  limits.allows(layout.characters_in(cue.caption), cue.end - cue.start)
+pub spec fn is_readable(cue: Cue, reading: ReadingLimits) -> Bool {
+  reading.allows(layout.characters_in(cue.caption), cue.end - cue.start)
 }
 
 // Whether the cue has its spoken length, or else is longer by the least that meets the limits.
-spec fn is_spoken_or_just_held(cue: Cue, unheld: Cue, limits: ReadingLimits) -> Bool {
+spec fn is_spoken_or_just_held(cue: Cue, unheld: Cue, reading: ReadingLimits) -> Bool {
   is_just_held = cue.end > unheld.end
-    and is_readable(cue, limits)
-    and not limits.allows(layout.characters_in(cue.caption), cue.end - cue.start - 1)
+    and is_readable(cue, reading)
+    and not reading.allows(layout.characters_in(cue.caption), cue.end - cue.start - 1)
   cue.start == unheld.start
     and cue.caption == unheld.caption
     and (cue.end == unheld.end or is_just_held)
 }
 
-spec fn count_rushed(unheld: [Cue], limits: ReadingLimits) -> Int {
-  unheld.count(cue => not is_readable(cue, limits))
+spec fn count_rushed(unheld: [Cue], reading: ReadingLimits) -> Int {
+  unheld.count(cue => not is_readable(cue, reading))
 }
 
-spec fn is_nth_rushed(unheld: [Cue], at: Int, period: Int, limits: ReadingLimits) -> Bool {
-  not is_readable(unheld[at], limits) and count_rushed(unheld[..at + 1], limits) % period == 0
+spec fn is_nth_rushed(unheld: [Cue], at: Int, period: Int, reading: ReadingLimits) -> Bool {
+  not is_readable(unheld[at], reading) and count_rushed(unheld[..at + 1], reading) % period == 0
 }
 
 spec fn keeps_pause(cue: Cue, next: Cue, limits: Limits) -> Bool {
@@ -96,11 +96,11 @@ spec fn is_right_gap(is_after_sentence: Bool, from: Int, to: Int, limits: Limits
 }
 
 pub spec fn Track.may_start(self, time: Int) -> Bool {
-  is_right_gap(@cues.last()?.ends_sentence() else true, @silent_from(), time, @limits)
+  is_right_gap(@cues.last()?.ends_sentence() else true, @spoken_until(), time, @limits)
 }
 
 // When the last cue ends, or 0 if there are none.
-pub spec fn Track.silent_from(self) -> Int {
+pub spec fn Track.spoken_until(self) -> Int {
   if @cues.last() is some(last) { last.end } else { 0 }
 }
 
@@ -108,7 +108,7 @@ pub spec fn Track.silent_from(self) -> Int {
 // word.
 pub spec fn Track.is_full(self) -> Bool {
   every start: Int {
-    if start >= @silent_from() + @limits.pacing.sentence_pause.high { is_cramped(start, @limits) }
+    if start >= @spoken_until() + @limits.pacing.sentence_pause.high { is_cramped(start, @limits) }
   }
 }
 
@@ -282,7 +282,7 @@ fn Track.is_fault_due(self) -> Bool {
 
 // The film opens as if a sentence had just ended.
 pub fn Track.next_start(self, tempo: Tempo) -> Int {
-  claim @may_start(result) and result <= @silent_from() + @limits.pacing.sentence_pause.high
+  claim @may_start(result) and result <= @spoken_until() + @limits.pacing.sentence_pause.high
 
   pacing = @limits.pacing
   last = @cues.last() else return pacing.sentence_pause.at(tempo.pause_level(0))
