@@ -26,62 +26,41 @@ pub fn generate(film: Film, word_list: Str) -> Track uses nothing {
   loop {
     decreases film.limits.film_length - spoken.spoken_until()
 
-    next = match say(edit spoken, next, tempo) {
+    next = match say_or_split(edit spoken, next, tempo) {
       :said => Sentence.draw(edit rng, vocabulary)
       :split(rest) => rest
-      :out_of_time => return spoken
+      :too_long => {
+        // The track ends at the first sentence that doesn't fit even as one word.
+        if not say_shortened(edit spoken, next, tempo) { return spoken }
+        Sentence.draw(edit rng, vocabulary)
+      }
     }
   }
 }
 
-// `split` holds the words that are still to be said, as a sentence of their own.
-type Outcome = said | split(Sentence) | out_of_time
+// `split` holds the words that are still to be said, as a sentence of their own. A sentence that's
+// `too_long` runs out of film, and none of it has been said.
+type Outcome = said | split(Sentence) | too_long
 
-// A sentence that runs out of film loses words until it fits. The answer is only `out_of_time` if
-// there's no time for any of it.
-fn say(edit spoken: Track, take whole: Sentence, tempo: Tempo) -> Outcome {
+// Says the sentence without losing a word. Its start waits for a silence that's in its way. Rather
+// than wait again, it's split, unless no word fits there.
+fn say_or_split(edit spoken: Track, whole: Sentence, tempo: Tempo) -> Outcome {
   proved require spoken.is_finished()
   claim spoken.limits == old spoken.limits
-  claim if result is :out_of_time {
-    spoken.cues == old spoken.cues and spoken.is_full()
+  claim if result is :too_long {
+    spoken.cues == old spoken.cues and (sentence.words_in(whole) != 1 or spoken.is_full())
   } else {
     spoken.is_finished() and spoken.spoken_until() > (old spoken).spoken_until()
   }
 
-  var shown = whole, may_split = true
-  loop {
-    decreases sentence.words_in(shown)
-
-    outcome = say_outside_silences(edit spoken, shown, may_split, tempo)
-    if outcome is not :out_of_time { return outcome }
-    shown = shown.shortened() else return :out_of_time
-    may_split = false
-  }
-}
-
-// The sentence's start waits for a silence that's in its way. Rather than wait again, it's split.
-fn say_outside_silences(
-  edit spoken: Track,
-  shown: Sentence,
-  may_split: Bool,
-  tempo: Tempo,
-) -> Outcome {
-  proved require spoken.is_finished()
-  claim spoken.limits == old spoken.limits
-  claim if result is :out_of_time {
-    spoken.cues == old spoken.cues and (sentence.words_in(shown) != 1 or spoken.is_full())
-  } else {
-    spoken.is_finished() and spoken.spoken_until() > (old spoken).spoken_until()
-  }
-
-  captions = captions_of(shown, spoken.limits.max_chars)
-  earliest = spoken.next_start(tempo)
-  var start = earliest
+  captions = captions_of(whole, spoken.limits.max_chars)
+  var start = spoken.next_start(tempo), has_waited = false
+  spec earliest = start
   loop {
     invariant spoken.limits == old spoken.limits and spoken.cues == old spoken.cues
 
     // A word has only been made to wait past times that had no room for it.
-    invariant if sentence.words_in(shown) == 1 {
+    invariant if sentence.words_in(whole) == 1 {
       every time in earliest..start { track.is_cramped(time, spoken.limits) }
     }
 
@@ -89,13 +68,13 @@ fn say_outside_silences(
 
     match spoken.add_all(captions, start, tempo) {
       :added => return :said
-      :out_of_time => return :out_of_time
+      :passes_end => return :too_long
       :waits_for(silence) => {
-        if may_split and start > earliest {
-          if say_first_words(edit spoken, shown, start, tempo) is some(rest) { return :split(rest) }
+        if has_waited {
+          if say_first_words(edit spoken, whole, start, tempo) is some(rest) { return :split(rest) }
         }
 
-        start = silence.high
+        (start, has_waited) = (silence.high, true)
       }
     }
   }
@@ -119,6 +98,26 @@ fn say_first_words(edit spoken: Track, whole: Sentence, start: Int, tempo: Tempo
   }
 
   none
+}
+
+// Drops words from the end of a sentence that's too long until it fits, and returns whether it ever
+// does. A shorter form is never split, since a split is only there to keep all of the words.
+fn say_shortened(edit spoken: Track, whole: Sentence, tempo: Tempo) -> Bool {
+  proved require spoken.is_finished() and (sentence.words_in(whole) != 1 or spoken.is_full())
+  claim spoken.limits == old spoken.limits
+  claim if result {
+    spoken.is_finished() and spoken.spoken_until() > (old spoken).spoken_until()
+  } else {
+    spoken.cues == old spoken.cues and spoken.is_full()
+  }
+
+  var shown = whole
+  loop {
+    decreases sentence.words_in(shown)
+
+    shown = shown.shortened() else return false
+    if spoken.add_after_waits(captions_of(shown, spoken.limits.max_chars), tempo) { return true }
+  }
 }
 
 // Each phrase starts a new cue, so pauses fall at the commas.

@@ -160,8 +160,43 @@ pub fn Track.new(limits: Limits) -> Track {
   Track { limits }
 }
 
-// `waits_for` has the silence that's in the way, which ends before the film does.
-pub type Attempt = added | waits_for(TimeRange) | out_of_time
+// What came of trying one start. `waits_for` has the silence that's in the way, which ends before
+// the film does. `passes_end` is for the film's end, or a silence that reaches it.
+pub type Attempt = added | waits_for(TimeRange) | passes_end
+
+// Adds all of a sentence's captions after its pause, waiting for as many silences as it has to.
+// Returns false, and adds none, if the film runs out.
+pub fn Track.add_after_waits(edit self, captions: [Caption], tempo: Tempo) -> Bool {
+  proved require @is_finished()
+  proved require every caption in captions { layout.fits(caption, @limits.max_chars) }
+  proved require every caption in captions { layout.holds_no_early_end(caption) }
+  claim @limits == old @limits
+  claim (old @cues).is_prefix_of(@cues)
+  claim @cues.size == old @cues.size + if result { captions.size } else { 0 }
+  claim if result {
+    every at, caption in captions { @cues[old @cues.size + at].caption == caption }
+  }
+
+  // One word is only refused if the film has no room left for it.
+  claim if captions.size == 1 and layout.is_one_word(captions[0]) { result or @is_full() }
+
+  var start = @next_start(tempo)
+  spec earliest = start
+  loop {
+    invariant @limits == old @limits and @cues == old @cues
+    invariant if captions.size == 1 and layout.is_one_word(captions[0]) {
+      every time in earliest..start { is_cramped(time, @limits) }
+    }
+
+    decreases ranges.max_ms - start
+
+    match @add_all(captions, start, tempo) {
+      :added => return true
+      :waits_for(silence) => start = silence.high
+      :passes_end => return false
+    }
+  }
+}
 
 // Adds all of a sentence's captions, starting at just this time, or else adds none. A later cue may
 // wait for a silence by itself, unless that gap would pass for the sentence's end.
@@ -183,7 +218,7 @@ pub fn Track.add_all(edit self, captions: [Caption], time: Int, tempo: Tempo) ->
     match result {
       :added => true
       :waits_for(silence) => every later in time..silence.high { is_cramped(later, @limits) }
-      :out_of_time => every later: Int {
+      :passes_end => every later: Int {
         if later >= time { is_cramped(later, @limits) }
       }
     }
@@ -246,13 +281,13 @@ fn Track.add(edit self, caption: Caption, time: Int, tempo: Tempo) -> Attempt {
     match result {
       :added => true
       :waits_for(silence) => is_short_of_a_word(silence.low - time, @limits)
-      :out_of_time => every later: Int {
+      :passes_end => every later: Int {
         if later >= time { is_cramped(later, @limits) }
       }
     }
   }
 
-  start = Ms.of(time) else return :out_of_time
+  start = Ms.of(time) else return :passes_end
   rate = @limits.pacing.rate.at(tempo.rate_level(start))
   spoken_ms = speaking_ms(caption.word_count(), rate)
   prove if layout.is_one_word(caption) {
@@ -263,10 +298,10 @@ fn Track.add(edit self, caption: Caption, time: Int, tempo: Tempo) -> Attempt {
   is_rushed = spoken_ms < shortest_ms
   end = start + if is_rushed and not @is_fault_due() { shortest_ms } else { spoken_ms }
   if @limits.silences.first_during(start, end) is some(silence) {
-    return if silence.high < @limits.film_length { :waits_for(silence) } else { :out_of_time }
+    return if silence.high < @limits.film_length { :waits_for(silence) } else { :passes_end }
   }
 
-  if end > @limits.film_length { return :out_of_time }
+  if end > @limits.film_length { return :passes_end }
   spec unheld = Cue { start, end: start + spoken_ms, caption }
   prove keeps_rate(unheld, @limits.pacing)
   @cues.push(Cue { start, end, caption })

@@ -13,7 +13,7 @@ fn steady_track(film_length: Ms, rate: Rate = 2) -> Track {
   Track(Limits { film_length, max_chars: 42, pacing })
 }
 
-// Tries again after each silence that the track says is in the way.
+// Adds a cue for each line. A track never splits a sentence, which is dialogue.stet's job.
 fn Track.say(edit self, lines: [Str]) -> Bool {
   proved require @is_finished()
   proved require every line in lines {
@@ -23,14 +23,7 @@ fn Track.say(edit self, lines: [Str]) -> Bool {
 
   var rng = random.new(1)
   tempo = Tempo(edit rng, 60_000, Schedule([], [], 60_000))
-  var start = @next_start(tempo)
-  loop {
-    match @add_all(lines.map(line => Caption { lines: [line] }), start, tempo) {
-      :added => return true
-      :waits_for(silence) => start = silence.high
-      :out_of_time => return false
-    }
-  }
+  @add_after_waits(lines.map(line => Caption { lines: [line] }), tempo)
 }
 
 fn Track.times(self) -> List<(Int, Int)> { @cues.map(cue => (Int(cue.start), Int(cue.end))) }
@@ -101,7 +94,8 @@ test "the whole sentence waits if the gap would be as long as a sentence pause" 
   expect well_no([(1250, 1400), (1500, 1900)]) == [(1900, 2400), (2500, 3000)]
 }
 
-test "a sentence that has waited may find another silence in its way" {
+// That's how a shortened sentence waits. A whole one would be split, with "Well." at 5000.
+test "a sentence that can't be split waits for one silence after another" {
   expect well_no([(1500, 5000), (6099, 9000)]) == [(9000, 9500), (9600, 10_100)]
 }
 
