@@ -16,16 +16,7 @@ type Failure = refused(Text) | write_failed(Text)
 
 fn run(options: Options) {
   word_list = read_word_list(options.words)
-  refuse_same_file(options.out, options.words, "--out and --words")
-  refuse_same_file(options.chart, options.words, "--chart and --words")
-  refuse_same_file(options.chart, options.out, "--chart and --out")
-  refuse_same_file(options.key, options.words, "--key and --words")
-  refuse_key_over_output(options)
-  if options.out is none {
-    refuse_printing_into(options.words, "--words")
-    refuse_printing_into(options.chart, "--chart")
-    refuse_printing_into(options.key, "--key")
-  }
+  refuse_files_with_two_jobs(options)
 
   film = options.film() catch e {
     fail Failure.refused(match e {
@@ -44,14 +35,15 @@ fn run(options: Options) {
   if spoken.cues.is_empty() { fail Failure.refused(too_short_message(options)) }
 
   write(options.out?.path(), subrip.encode(spoken.cues))
+
+  // Two names for a new file can only be matched once it exists, so these are checked again.
   if options.chart is some(file) {
-    // Two names for a new file can only be matched once it exists.
-    refuse_same_file(options.chart, options.out, "--chart and --out")
+    refuse_second_job(options, :chart)
     write(file.path(), chart.draw(film, spoken.cues))
   }
 
   if options.key is some(file) {
-    refuse_key_over_output(options)
+    refuse_second_job(options, :key)
     write(file.path(), key.encode(spoken.cues, film.limits.reading))
   }
 }
@@ -76,24 +68,48 @@ fn write(path: Path?, text: Str) {
   io.save_or_print(path, add => add(text)) catch e { fail Failure.write_failed("{e}") }
 }
 
-// The word list has been read by now, so a name that can't be looked up is an output's.
-fn refuse_same_file(first: cli.File?, second: cli.File?, names: Str) {
-  (some(one), some(other)) = (first, second) else return
-  is_same = io.is_same_file(one.path(), other.path()) catch e { fail Failure.write_failed("{e}") }
-  if is_same { fail Failure.refused("{names} are the same file") }
+// The jobs that a file can have, in the order that they're done. Each is named after its option.
+type Job = words | out | chart | key
+
+fn Job.file(self, options: Options) -> cli.File? {
+  match self {
+    :words => options.words
+    :out => options.out
+    :chart => options.chart
+    :key => options.key
+  }
 }
 
-fn refuse_key_over_output(options: Options) {
-  refuse_same_file(options.key, options.out, "--key and --out")
-  refuse_same_file(options.key, options.chart, "--key and --chart")
+// No file may have two jobs. Without --out, the track's file is standard output.
+fn refuse_files_with_two_jobs(options: Options) {
+  for job in Job.all { refuse_second_job(options, job) }
+  if options.out is none {
+    for job in Job.all { refuse_printing_into(options, job) }
+  }
 }
 
-// A shell may have pointed standard output at the file.
-fn refuse_printing_into(file: cli.File?, name: Str) {
-  named = file else return
-  is_same = is_standard_output(named.path()) catch e { fail Failure.write_failed("{e}") }
+// Fails if an earlier job has this one's file. The word list has been read by now, so a name that
+// can't be looked up is an output's.
+fn refuse_second_job(options: Options, job: Job) {
+  file = job.file(options) else return
+  for earlier in Job.all[..Int(job)] {
+    other = earlier.file(options) else continue
+    is_same = io.is_same_file(file.path(), other.path()) catch e {
+      fail Failure.write_failed("{e}")
+    }
+
+    if is_same {
+      fail Failure.refused("--{job.name} and --{earlier.name} are the same file")
+    }
+  }
+}
+
+// A shell may have pointed standard output at the job's file.
+fn refuse_printing_into(options: Options, job: Job) {
+  file = job.file(options) else return
+  is_same = is_standard_output(file.path()) catch e { fail Failure.write_failed("{e}") }
   if is_same {
-    fail Failure.refused("{name} and standard output are the same file")
+    fail Failure.refused("--{job.name} and standard output are the same file")
   }
 }
 
