@@ -149,7 +149,7 @@ fn draw_panel(panel: Panel, film: Film) -> Html {
     bottom: panel.top + panel.height,
   }
 
-  bands = film.schedule.scenes.map(scene => draw_scene(scene, scale))
+  bands = film.schedule.scenes.map(scene => draw_band(band_for(scene.mood), scene.span, scale))
   silent = draw_silences(film.limits.silences.spans, scale)
   values = ticks.map(tick => draw_value_tick(tick, scale))
   times = axis.time_ticks(film.limits.film_length).map(tick => draw_time_tick(tick, scale))
@@ -170,51 +170,46 @@ fn draw_panel(panel: Panel, film: Film) -> Html {
 
 const label_width = 34.0  // A narrower band has no room for its label.
 
-table shade(mood: Mood) -> Str {
-  :busy  => "#fde6dc"
-  :quiet => "#e2f2e8"
+// How each kind of band is drawn. The name is its label. A silence may overlap a marked scene, so
+// it lets the scene show through, and its label is further from the top.
+table Band | color: Str | opacity: F64? | label_drop: F64 | least_width: F64 {
+  busy     | "#fde6dc"  | none          | 14.0            | 0.0
+  quiet    | "#e2f2e8"  | none          | 14.0            | 0.0
+  silent   | "#808080"  | 0.25          | 28.0            | 1.0
 }
 
-fn draw_scene(scene: scenes.Scene, scale: Scale) -> Html {
-  left = scale.x(F64(scene.span.low))
-  band_width = scale.width(scene.span)
-  label = if band_width >= label_width { scene.mood.name } else { "" }
-  """
-    <rect x="{left}" y="{scale.top}" width="{band_width}" height="{scale.bottom - scale.top}" fill="{shade(scene.mood)}"/>
-    <text x="{tenths(left + band_width / 2.0)}" y="{scale.top + 14.0}" text-anchor="middle" font-size="12">{label}</text>
+table band_for(mood: Mood) -> Band {
+  :busy  => :busy
+  :quiet => :quiet
+}
 
+fn draw_band(band: Band, span: TimeRange, scale: Scale) -> Html {
+  left = scale.x(F64(span.low))
+  band_width = max(scale.width(span), band.least_width)
+  label = if band_width >= label_width { band.name } else { "" }
+  """
+    {draw_box(band, left, scale.top, band_width, scale.bottom - scale.top)}
+    <text x="{tenths(left + band_width / 2.0)}" y="{scale.top + band.label_drop}" text-anchor="middle" font-size="12">{label}</text>
+
+    """
+}
+
+fn draw_box(band: Band, left: F64, top: F64, box_width: F64, height: F64) -> Html {
+  """
+    <rect x="{left}" y="{top}" width="{box_width}" height="{height}" fill="{band.color}" fill-opacity="{band.opacity}"/>
     """
 }
 
 // Draws the bands, and an entry in the legend if any is too narrow for its label.
 fn draw_silences(spans: [TimeRange], scale: Scale) -> Html {
-  bands = spans.map(span => draw_silence(span, scale))
+  bands = spans.map(span => draw_band(:silent, span, scale))
   if spans.all(span => scale.width(span) >= label_width) { return "{bands}" }
 
   legend_x = legend_left(2)  // Every panel has two other entries at most.
   """
-    {bands}{grey_box(legend_x, scale.top - 22.0, 20.0, 12.0)}
+    {bands}{draw_box(:silent, legend_x, scale.top - 22.0, 20.0, 12.0)}
     <text x="{legend_x + 26.0}" y="{scale.top - 12.0}">silent</text>
 
-    """
-}
-
-// The label goes below a marked scene's, since the two may overlap.
-fn draw_silence(span: TimeRange, scale: Scale) -> Html {
-  left = scale.x(F64(span.low))
-  band_width = max(scale.width(span), 1.0)
-  label = if band_width >= label_width { "silent" } else { "" }
-  """
-    {grey_box(left, scale.top, band_width, scale.bottom - scale.top)}
-    <text x="{tenths(left + band_width / 2.0)}" y="{scale.top + 28.0}" text-anchor="middle" font-size="12">{label}</text>
-
-    """
-}
-
-// A marked scene's shade shows through it.
-fn grey_box(left: F64, top: F64, box_width: F64, height: F64) -> Html {
-  """
-    <rect x="{left}" y="{top}" width="{box_width}" height="{height}" fill="#808080" fill-opacity="0.25"/>
     """
 }
 
