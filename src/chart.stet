@@ -25,8 +25,12 @@ const shortest_overall_window_ms = 15_000
 // so wide a silence, so stopping there doesn't take a line past `most_points`.
 const narrowest_break = 2
 
+// A panel's second line is painted over its first, so the first has the larger dots.
+const large_dot = 12
+const small_dot = 8
+
 // A line has a piece for each passage, which is empty if there's nothing to measure there.
-data Series { name: Text, color: Text, pieces: List<List<Point>> }
+data Series { name: Text, color: Text, dot_width: Int, pieces: List<List<Point>> }
 
 // `highest` is the top of the range that was asked for, which the axis shows even if it's unused.
 data Panel {
@@ -81,8 +85,8 @@ fn rate_panel(film: Film, passages: [Passage]) -> Panel {
     height: 270.0,
     highest: float_of(film.limits.pacing.rate.high),
     series: [
-      Series { name: "counting pauses", color: "#8fb3d9", pieces: overall },
-      Series { name: "while speaking", color: "#14508f", pieces: speaking },
+      Series { name: "counting pauses", color: "#8fb3d9", dot_width: large_dot, pieces: overall },
+      Series { name: "while speaking", color: "#14508f", dot_width: small_dot, pieces: speaking },
     ],
   }
 }
@@ -98,8 +102,18 @@ fn pause_panel(film: Film, passages: [Passage]) -> Panel {
     height: 140.0,
     highest: F64(film.limits.pacing.sentence_pause.high) / 1000.0,
     series: [
-      Series { name: "within a sentence", color: "#c98a1b", pieces: mid_sentence },
-      Series { name: "after a sentence", color: "#7a3b8f", pieces: after_sentence },
+      Series {
+        name: "within a sentence",
+        color: "#c98a1b",
+        dot_width: large_dot,
+        pieces: mid_sentence,
+      },
+      Series {
+        name: "after a sentence",
+        color: "#7a3b8f",
+        dot_width: small_dot,
+        pieces: after_sentence,
+      },
     ],
   }
 }
@@ -111,7 +125,7 @@ fn reading_panel(film: Film, passages: [Passage], limit: Cps) -> Panel {
     top: 630.0,
     height: 200.0,
     highest: float_of(limit),
-    series: [Series { name: "fastest cue", color: "#1f7a6b", pieces: peaks }],
+    series: [Series { name: "fastest cue", color: "#1f7a6b", dot_width: large_dot, pieces: peaks }],
     limit,
   }
 }
@@ -124,6 +138,9 @@ data Scale { film_length: F64, top_value: F64, top: F64, bottom: F64 }
 fn Scale.x(self, time_ms: F64) -> F64 { tenths(plot_left + plot_width * time_ms / @film_length) }
 
 fn Scale.y(self, value: F64) -> F64 { tenths(@bottom - (@bottom - @top) * value / @top_value) }
+
+// The baseline of the panel's title and its legend.
+fn Scale.heading_y(self) -> F64 { @top - 12.0 }
 
 // The width of the part of the span that's within the film.
 fn Scale.width(self, span: TimeRange) -> F64 {
@@ -149,21 +166,21 @@ fn draw_panel(panel: Panel, film: Film) -> Html {
     bottom: panel.top + panel.height,
   }
 
+  // From the right, the legend has a slot for each line, then for any limit, and then for silences.
+  limit_slot = panel.series.size
+  silent_slot = if panel.limit is none { limit_slot } else { limit_slot + 1 }
+
   bands = film.schedule.scenes.map(scene => draw_band(band_for(scene.mood), scene.span, scale))
-  silent = draw_silences(film.limits.silences.spans, scale)
+  silent = draw_silences(film.limits.silences.spans, silent_slot, scale)
   values = ticks.map(tick => draw_value_tick(tick, scale))
   times = axis.time_ticks(film.limits.film_length).map(tick => draw_time_tick(tick, scale))
-  lines = List.filled_by(panel.series.size, at => draw_series(panel.series[at], at, scale))
+  lines = List.filled_by(panel.series.size, slot => draw_series(panel.series[slot], slot, scale))
 
   // Held cues lie along the limit, so it's painted over their line.
-  limit: Html = if panel.limit is some(cps) {
-    draw_limit(cps, panel.series.size, scale)
-  } else {
-    ""
-  }
+  limit: Html = if panel.limit is some(cps) { draw_limit(cps, limit_slot, scale) } else { "" }
 
   """
-    <text x="{plot_left}" y="{panel.top - 12.0}" font-weight="bold">{panel.title}</text>
+    <text x="{plot_left}" y="{scale.heading_y()}" font-weight="bold">{panel.title}</text>
     {bands}{silent}{values}{times}{lines}{limit}
     """
 }
@@ -201,16 +218,10 @@ fn draw_box(band: Band, left: F64, top: F64, box_width: F64, height: F64) -> Htm
 }
 
 // Draws the bands, and an entry in the legend if any is too narrow for its label.
-fn draw_silences(spans: [TimeRange], scale: Scale) -> Html {
+fn draw_silences(spans: [TimeRange], slot: Int, scale: Scale) -> Html {
   bands = spans.map(span => draw_band(:silent, span, scale))
   if spans.all(span => scale.width(span) >= label_width) { return "{bands}" }
-
-  legend_x = legend_left(2)  // Every panel has two other entries at most.
-  """
-    {bands}{draw_box(:silent, legend_x, scale.top - 22.0, 20.0, 12.0)}
-    <text x="{legend_x + 26.0}" y="{scale.top - 12.0}">silent</text>
-
-    """
+  "{bands}{draw_legend_entry(:box(:silent), Band.silent.name, slot, scale)}"
 }
 
 fn draw_value_tick(tick: Tick, scale: Scale) -> Html {
@@ -231,22 +242,11 @@ fn draw_time_tick(tick: Tick, scale: Scale) -> Html {
     """
 }
 
-// The legend's places are counted from the right.
-fn legend_left(place: Int) -> F64 { plot_left + plot_width - 145.0 - 165.0 * F64(place) }
-
 // Draws the line and its entry in the legend.
-fn draw_series(series: Series, place: Int, scale: Scale) -> Html {
+fn draw_series(series: Series, slot: Int, scale: Scale) -> Html {
   if series.pieces.all(piece => piece.is_empty()) { return "" }
-  legend_x = legend_left(place)
-
-  // A panel's second line is painted over its first, so the first has the larger dots.
-  dot_width = if place == 0 { 12 } else { 8 }
-  pieces = series.pieces.map(piece => draw_piece(piece, series.color, dot_width, scale))
-  """
-    {pieces}<path d="M{legend_x} {scale.top - 16.0}h20" stroke="{series.color}" stroke-width="3"/>
-    <text x="{legend_x + 26.0}" y="{scale.top - 12.0}">{series.name}</text>
-
-    """
+  pieces = series.pieces.map(piece => draw_piece(piece, series.color, series.dot_width, scale))
+  "{pieces}{draw_legend_entry(:line(series.color), series.name, slot, scale)}"
 }
 
 // The segment of no length, h0, makes a single point show as a dot as wide as the stroke.
@@ -260,15 +260,45 @@ fn draw_piece(piece: [Point], color: Str, dot_width: Int, scale: Scale) -> Html 
     """
 }
 
-const limit_color = "#c0392b"
-
 // Draws the dashed line and its entry in the legend.
-fn draw_limit(limit: Cps, place: Int, scale: Scale) -> Html {
-  legend_x = legend_left(place)
+fn draw_limit(limit: Cps, slot: Int, scale: Scale) -> Html {
+  label = "limit of {limit.text().without_trailing_zeros()}"
   """
-    <path d="M{plot_left} {scale.y(float_of(limit))}h{plot_width}" stroke="{limit_color}" stroke-width="1.5" stroke-dasharray="8 4"/>
-    <path d="M{legend_x} {scale.top - 16.0}h20" stroke="{limit_color}" stroke-width="1.5" stroke-dasharray="8 4"/>
-    <text x="{legend_x + 26.0}" y="{scale.top - 12.0}">limit of {limit.text().without_trailing_zeros()}</text>
+    {draw_dashes(plot_left, scale.y(float_of(limit)), plot_width)}
+    {draw_legend_entry(:dashes, label, slot, scale)}
+    """
+}
+
+fn draw_dashes(left: F64, y: F64, length: F64) -> Html {
+  """
+    <path d="M{left} {y}h{length}" stroke="#c0392b" stroke-width="1.5" stroke-dasharray="8 4"/>
+    """
+}
+
+// The sample that an entry in the legend shows before its label.
+type Swatch = line(color: Str) | dashes | box(Band)
+
+const first_slot_left = plot_left + plot_width - 145.0
+const slot_width = 165.0
+const swatch_width = 20.0
+const swatch_height = 12.0
+const swatch_gap = 6.0  // This is between a swatch and its label.
+
+// The legend's slots are counted from the right.
+fn draw_legend_entry(swatch: Swatch, label: Str, slot: Int, scale: Scale) -> Html {
+  left = first_slot_left - slot_width * F64(slot)
+  middle = scale.heading_y() - 4.0  // This is halfway up the label's letters.
+  sample: Html = match swatch {
+    :line(color) => """
+      <path d="M{left} {middle}h{swatch_width}" stroke="{color}" stroke-width="3"/>
+      """
+    :dashes => draw_dashes(left, middle, swatch_width)
+    :box(band) => draw_box(band, left, middle - swatch_height / 2.0, swatch_width, swatch_height)
+  }
+
+  """
+    {sample}
+    <text x="{left + swatch_width + swatch_gap}" y="{scale.heading_y()}">{label}</text>
 
     """
 }
