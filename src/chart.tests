@@ -1,21 +1,21 @@
+import ./fixtures { limited, marked, plain_film, silenced, span }
 import ./layout { Caption }
 import ./ranges { Pacing, RateRange, TimeRange }
 import ./reading { ReadingLimits }
-import ./scenes { Schedule }
-import ./silences { Silences }
-import ./track { Limits }
 
-// A film of 10 seconds, so each is 100 pixels wide. The rate axis goes up to 4, and pauses to 2.
-fn short_film(quiet: [TimeRange] = []) -> Film {
+// The rate axis goes up to 4, and pauses to 2.
+fn film_lasting(film_length: ranges.Ms, max_cps: Cps? = none) -> Film {
   pacing = Pacing {
     rate: RateRange { low: 1, high: 4 },
     pause: TimeRange { low: 0, high: 500 },
     sentence_pause: TimeRange { low: 1000, high: 2000 },
   }
 
-  limits = Limits { film_length: 10_000, max_chars: 42, pacing }
-  Film { seed: 9, scene_length: 1000, schedule: Schedule([], quiet, 10_000), limits }
+  limited(plain_film(9, film_length, pacing), ReadingLimits { max_cps })
 }
+
+// A film of 10 seconds, so each is 100 pixels wide.
+fn short_film() -> Film { film_lasting(10_000) }
 
 fn cue(start: ranges.Ms, end: ranges.Ms, line: Str) -> Cue {
   Cue { start, end, caption: Caption { lines: [line] } }
@@ -28,13 +28,17 @@ fn even_cues(film_length: ranges.Ms, every_ms: Int) -> List<Cue> {
   })
 }
 
+// These have 8, 20 and 2 characters a second.
+fn uneven_cues() -> List<Cue> {
+  [cue(0, 1000, "A b c d,"), cue(1500, 1700, "e f."), cue(4500, 6500, "G h.")]
+}
+
 // The points are written "x,y". A round stroke on a single point is a dot as wide as the stroke.
 data DrawnLine { points: List<Text>, round_stroke_width: Int }
 
 // The lines in the order that they're painted. The rate that counts pauses comes first.
 fn drawn_lines(film_length: ranges.Ms, cues: [Cue], max_cps: Cps? = none) -> List<DrawnLine> {
-  limits = Limits { ..short_film().limits, film_length, reading: ReadingLimits { max_cps } }
-  lines_in(draw(Film { ..short_film(), limits }, cues))
+  lines_in(draw(film_lasting(film_length, max_cps), cues))
 }
 
 // With a color, it leaves out the other lines.
@@ -109,14 +113,13 @@ test "each line passes through what the cues measure" {
 }
 
 test "a marked scene is shaded, as far as the end of the film" {
-  svg = draw(short_film([TimeRange { low: 8000, high: 60_000 }]), [cue(0, 1000, "A.")])
+  svg = draw(marked(short_film(), quiet: [span(8000, 60_000)]), [cue(0, 1000, "A.")])
   expect svg.contains(`<rect x="864" y="80" width="200" height="270" fill="#e2f2e8"`)
   expect svg.count(">quiet<") == 2
 }
 
 test "a busy scene has its own shade, and a narrow one no label" {
-  schedule = Schedule([TimeRange { low: 1000, high: 1300 }], [], 10_000)
-  svg = draw(Film { ..short_film(), schedule }, [cue(0, 1000, "A.")])
+  svg = draw(marked(short_film(), busy: [span(1000, 1300)]), [cue(0, 1000, "A.")])
   expect svg.contains(`<rect x="164" y="80" width="30" height="270" fill="#fde6dc"`)
   expect not svg.contains(">busy<")
 }
@@ -130,17 +133,8 @@ test "the axis grows to hold a rate above the range" {
   expect draw(short_film(), [cue(0, 200, "A.")]).contains(`d="M74,80h0"`)
 }
 
-fn limited(film: Film, reading: ReadingLimits) -> Film {
-  Film { ..film, limits: Limits { ..film.limits, reading } }
-}
-
-// These have 8, 20 and 2 characters a second.
-fn uneven_cues() -> List<Cue> {
-  [cue(0, 1000, "A b c d,"), cue(1500, 1700, "e f."), cue(4500, 6500, "G h.")]
-}
-
 test "--max-cps adds a panel below the others, with the same times and scenes" {
-  film = short_film([TimeRange { low: 8000, high: 60_000 }])
+  film = marked(short_film(), quiet: [span(8000, 60_000)])
   plain = draw(film, uneven_cues())
   svg = draw(limited(film, ReadingLimits { max_cps: 12.5 }), uneven_cues())
   expect plain.contains(`viewBox="0 0 1100 600" width="1100" height="600"`)
@@ -181,17 +175,9 @@ test "one fault among thousands of cues keeps its height, in at most 1000 points
   expect line.points.count(point => point.ends_with(",790")) == line.points.size - 1
 }
 
-fn silenced(film: Film, silent: [(ranges.Ms, ranges.Ms)]) -> Film {
-  spans = silent.map(((low, high)) => TimeRange { low, high })
-  Film {
-    ..film,
-    limits: Limits { ..film.limits, silences: Silences(spans, film.limits.film_length) },
-  }
-}
-
 test "silences that overlap are one grey band in every panel, as far as the end of the film" {
-  film = limited(short_film([TimeRange { low: 8000, high: 60_000 }]), ReadingLimits { max_cps: 17 })
-  svg = draw(silenced(film, [(9000, 60_000), (8000, 9500)]), uneven_cues())
+  film = limited(marked(short_film(), quiet: [span(8000, 60_000)]), ReadingLimits { max_cps: 17 })
+  svg = draw(silenced(film, [span(9000, 60_000), span(8000, 9500)]), uneven_cues())
   expect svg.count(`fill="#808080"`) == 3 and svg.count(">silent<") == 3
   for (top, height) in [(80, 270), (420, 140), (630, 200)] {
     expect svg.contains(
@@ -208,7 +194,7 @@ test "silences that overlap are one grey band in every panel, as far as the end 
 }
 
 test "the briefest silence can be seen, and is labelled in the legend" {
-  svg = draw(silenced(short_film(), [(3000, 3001), (4000, 4300)]), uneven_cues())
+  svg = draw(silenced(short_film(), [span(3000, 3001), span(4000, 4300)]), uneven_cues())
   expect svg.contains(`<rect x="364" y="80" width="1" height="270" fill="#808080"`)
   expect svg.contains(`<text x="615" y="68">silent<`)
     and svg.contains(`<text x="615" y="408">silent<`)
@@ -217,13 +203,8 @@ test "the briefest silence can be seen, and is labelled in the legend" {
 
 test "a wait for a silence doesn't flatten the pauses" {
   cues = [cue(0, 500, "A."), cue(1500, 2000, "B."), cue(9000, 9500, "C.")]
-  svg = draw(silenced(short_film(), [(3000, 9000)]), cues)
+  svg = draw(silenced(short_film(), [span(3000, 9000)]), cues)
   expect svg.contains(`d="M114,490h0" fill="none" stroke="#7a3b8f"`)
-}
-
-fn film_lasting(film_length: ranges.Ms) -> Film {
-  reading = ReadingLimits { max_cps: 10 }
-  Film { ..short_film(), limits: Limits { ..short_film().limits, film_length, reading } }
 }
 
 fn coordinates(point: Str) -> (F64, F64) {
@@ -244,21 +225,21 @@ test "each line has one piece between silences, which shows just the dialogue th
   opening_ms: SilentMs?,
   ends_silent: Bool,
 ) {
-  var cues = List<Cue>(), spans = List<(ranges.Ms, ranges.Ms)>(), time: Int = opening_ms else 0
-  var silent: List<(ranges.Ms, ranges.Ms)> = if time > 0 { [(0, time)] } else { [] }
+  var cues = List<Cue>(), spans = List<TimeRange>(), time: Int = opening_ms else 0
+  var silent: List<TimeRange> = if time > 0 { [span(0, time)] } else { [] }
   for talk in talks {
     length = 500 * talk.half_seconds * talk.cue_count
     for each in even_cues(length, 500 * talk.half_seconds) {
       cues.push(Cue { ..each, start: time + each.start, end: time + each.end })
     }
 
-    spans.push((time, time + length))
-    silent.push((time + length, time + length + talk.silent_ms))
+    spans.push(span(time, time + length))
+    silent.push(span(time + length, time + length + talk.silent_ms))
     time += length + talk.silent_ms
   }
 
-  if not ends_silent { time = (silent.pop() else panic("there's a talk")).0 }
-  svg = draw(silenced(film_lasting(time), silent), cues)
+  if not ends_silent { time = (silent.pop() else panic("there's a talk")).low }
+  svg = draw(silenced(film_lasting(time, max_cps: 10), silent), cues)
 
   // A line needs so many cues to have a point. Its height is for a cue each second, and is then
   // multiplied by a power of the seconds for each cue.
@@ -278,7 +259,7 @@ test "each line has one piece between silences, which shows just the dialogue th
     piece = pieces.remove(0)
     expect (piece.round_stroke_width >= 8) == (piece.points.size == 1)
     for (x, y) in piece.points.map(point => coordinates(point)) {
-      expect F64(spans[at].0) < (x - 64.0) * F64(time) / 1000.0 < F64(spans[at].1)
+      expect F64(spans[at].low) < (x - 64.0) * F64(time) / 1000.0 < F64(spans[at].high)
       expect (y - (bottom - height * (F64(talk.half_seconds) / 2.0).powi(power))).abs() < 0.1
     }
   }
@@ -288,7 +269,7 @@ test "each line has one piece between silences, which shows just the dialogue th
 
 test "a line stops at a silence of two pixels, and runs on across a narrower one" {
   (silent_ms, piece_count) = each((19, 1), (20, 2))
-  svg = draw(silenced(short_film(), [(3000, 3000 + silent_ms)]), uneven_cues())
+  svg = draw(silenced(short_film(), [span(3000, 3000 + silent_ms)]), uneven_cues())
   expect lines_in(svg, "#14508f").size == piece_count
     and lines_in(svg, "#8fb3d9").size == piece_count
   expect svg.count(">while speaking<") == 1
@@ -302,7 +283,7 @@ test "a line has at most 1000 points, however many pieces it's in" (
   silent_ms: BriefMs,
 ) {
   set_time_limit(120s)
-  var cues = List<Cue>(), silent = List<(ranges.Ms, ranges.Ms)>()
+  var cues = List<Cue>(), silent = List<TimeRange>()
   for start in 0..50_000 - talk_ms by talk_ms + silent_ms {
     for time in start..start + talk_ms by 10 {
       cues.push(
@@ -310,10 +291,10 @@ test "a line has at most 1000 points, however many pieces it's in" (
       )
     }
 
-    silent.push((start + talk_ms, start + talk_ms + silent_ms))
+    silent.push(span(start + talk_ms, start + talk_ms + silent_ms))
   }
 
-  svg = draw(silenced(film_lasting(50_000), silent), cues)
+  svg = draw(silenced(film_lasting(50_000, max_cps: 10), silent), cues)
   for color in ["#8fb3d9", "#14508f", "#c98a1b", "#7a3b8f", "#1f7a6b"] {
     expect lines_in(svg, color).sum(piece => piece.points.size) <= 1000
   }

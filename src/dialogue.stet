@@ -8,7 +8,9 @@ import ./tempo { SceneLength, Tempo }
 import ./track { Limits, Track }
 import ./vocabulary { Vocabulary }
 
+// The scenes ease by the schedule's length, and the cues stop by that of the limits.
 pub data Film { seed: u64, scene_length: SceneLength, schedule: Schedule, limits: Limits }
+  where schedule.film_length == limits.film_length
 
 // Fails if the word list can't be used. The track is empty if the film has no time for a word.
 // With no ports, there's no clock or outside randomness that could make two runs differ.

@@ -1,4 +1,5 @@
 import ./dialogue_model { model_breaks, model_cues, model_ends_sentence, overlaps }
+import ./fixtures { limited, marked, plain_film, silenced, span }
 import ./ranges { Ms, Pacing, RateRange, TimeRange }
 import ./reading { ReadingLimits }
 import ./silences { Silences }
@@ -13,14 +14,17 @@ fn film_of(seed: u64, film_length: Ms, max_chars: Int = 42) -> Film {
     sentence_pause: TimeRange { low: 500, high: 2000 },
   }
 
-  limits = Limits { film_length, max_chars, pacing }
-  Film { seed, scene_length: 2 * minute, schedule: Schedule([], [], film_length), limits }
+  plain_film(seed, film_length, pacing, max_chars)
 }
 
 fn cues_of(film: Film) -> List<Cue> { generate(film, vocabulary.built_in).cues }
 
 fn rate_of(cue: Cue) -> F64 {
   1000.0 * F64(cue.caption.word_count()) / F64(cue.end - cue.start)
+}
+
+fn bare_words(cue: Cue) -> List<Text> {
+  cue.caption.lines.join(" ").words().map(word => word.trim_chars(ascii_set(",.?!")).lower_ascii())
 }
 
 type ShortFilm = Ms where 2500 <= it <= 5 * minute
@@ -38,10 +42,7 @@ test "dialogue fills the film at any rates and pauses" (seed: u64, pacing: Pacin
   // The film has time for at most 50 sentences, which keeps the test quick at any pace.
   quickest_sentence = pacing.sentence_pause.low + 1_000_000 / pacing.rate.high.units
   film_length = min(longest, 50 * quickest_sentence)
-  cues = cues_of(Film {
-    ..film_of(seed, film_length),
-    limits: Limits { film_length, max_chars: 42, pacing },
-  })
+  cues = cues_of(plain_film(seed, film_length, pacing))
 
   slowest_sentence = pacing.sentence_pause.high + 1_000_000.ceil_div(pacing.rate.low.units)
   expect film_length - (cues.last()?.end else 0) < slowest_sentence
@@ -58,11 +59,9 @@ test "a film with just the time for a pause and a word has that word" {
       sentence_pause: TimeRange { low: pause, high: pause },
     }
 
-    limits = Limits { film_length: pause + word_ms, max_chars: 42, pacing }
-    film = Film { ..film_of(1, limits.film_length), limits }
-    expect cues_of(film).map(cue => (Int(cue.start), Int(cue.end))) == [(pause, pause + word_ms)]
-    expect cues_of(Film { ..film, limits: Limits { ..limits, film_length: pause + word_ms - 1 } })
-      .is_empty()
+    cues = cues_of(plain_film(1, pause + word_ms, pacing))
+    expect cues.map(cue => (Int(cue.start), Int(cue.end))) == [(pause, pause + word_ms)]
+    expect cues_of(plain_film(1, pause + word_ms - 1, pacing)).is_empty()
   }
 }
 
@@ -103,8 +102,7 @@ test "a cue takes the rate at its start, and a pause the pace at the end of the 
   seed: u64,
   scene_length: SceneLength,
 ) {
-  scene = TimeRange { low: 20_000, high: 40_000 }
-  film = Film { ..film_of(seed, minute), scene_length, schedule: Schedule([scene], [], minute) }
+  film = Film { ..marked(film_of(seed, minute), busy: [span(20_000, 40_000)]), scene_length }
   var rng = random.new(seed)
   tempo = Tempo(edit rng, scene_length, film.schedule)
   pacing = film.limits.pacing
@@ -144,25 +142,20 @@ test "holds and faults agree with a slow model" (
   min_duration: LikelyDuration?,
   period: LikelyPeriod?,
 ) {
-  plain = film_of(seed, Int(length), max_chars)
+  plain = Film { ..film_of(seed, Int(length), max_chars), scene_length: 10_000 }
   reading = ReadingLimits {
     max_cps: cps.map(units => ranges.Thousandths.units(units)),
     min_duration,
   }
 
-  film = Film {
-    ..plain,
-    scene_length: 10_000,
-    schedule: Schedule([TimeRange { low: 8000, high: 20_000 }], [], minute),
-    limits: Limits { ..plain.limits, reading, fault_every: period.map(n => n) },
-  }
-
+  // A scene has to start before the film ends.
+  busy: List<TimeRange> = if length > 8000 { [span(8000, 20_000)] } else { [] }
+  film = limited(marked(plain, busy), reading, period.map(n => n))
   expect cues_of(film) == model_cues(film)
 }
 
 test "no cue breaks any reading limits, however strict" (seed: u64, reading: ReadingLimits) {
-  plain = film_of(seed, 10 * minute)
-  for cue in cues_of(Film { ..plain, limits: Limits { ..plain.limits, reading } }) {
+  for cue in cues_of(limited(film_of(seed, 10 * minute), reading)) {
     expect not model_breaks(reading, cue.caption.lines.join("").char_count(), cue.end - cue.start)
   }
 }
@@ -173,8 +166,7 @@ test "with every rushed cue a fault, the track is the same as with no limits" (
   reading: ReadingLimits,
 ) {
   plain = film_of(seed, length)
-  expect cues_of(Film { ..plain, limits: Limits { ..plain.limits, reading, fault_every: 1 } })
-    == cues_of(plain)
+  expect cues_of(limited(plain, reading, fault_every: 1)) == cues_of(plain)
 }
 
 // Some of these are short enough to lie within a gap, and some last for several cues.
@@ -189,13 +181,6 @@ fn spans_of(hushes: [Hush]) -> List<TimeRange> {
   })
 }
 
-fn silenced(film: Film, silent: [TimeRange]) -> Film {
-  Film {
-    ..film,
-    limits: Limits { ..film.limits, silences: Silences(silent, film.limits.film_length) },
-  }
-}
-
 test "waits agree with a slow model" (
   seed: u64,
   hushes: Hushes,
@@ -203,15 +188,9 @@ test "waits agree with a slow model" (
   min_duration: LikelyDuration?,
   period: LikelyPeriod?,
 ) {
-  plain = film_of(seed, minute, max_chars)
+  plain = Film { ..film_of(seed, minute, max_chars), scene_length: 10_000 }
   reading = ReadingLimits { min_duration }
-  film = Film {
-    ..plain,
-    scene_length: 10_000,
-    schedule: Schedule([TimeRange { low: 8000, high: 20_000 }], [], minute),
-    limits: Limits { ..plain.limits, reading, fault_every: period.map(n => n) },
-  }
-
+  film = limited(marked(plain, busy: [span(8000, 20_000)]), reading, period.map(n => n))
   expect cues_of(silenced(film, spans_of(hushes))) == model_cues(film, spans_of(hushes))
 }
 
@@ -221,7 +200,7 @@ test "silences have no cue, change no words, and leave sentence ends the longer 
 ) {
   film = film_of(seed, 3 * minute)
   cues = cues_of(silenced(film, spans_of(hushes)))
-  expect not cues.any(cue => spans_of(hushes).any(span => overlaps(cue, span)))
+  expect not cues.any(cue => spans_of(hushes).any(silence => overlaps(cue, silence)))
   for at in 1..cues.size {
     expect (cues[at].start - cues[at - 1].end >= 500) == model_ends_sentence(cues[at - 1].caption)
   }
@@ -281,14 +260,8 @@ test "splits agree with a slow model" (
   min_duration: LikelyDuration?,
   period: LikelyPeriod?,
 ) {
-  plain = film_of(seed, 30_000, max_chars)
-  reading = ReadingLimits { min_duration }
-  film = Film {
-    ..plain,
-    scene_length: 5000,
-    limits: Limits { ..plain.limits, reading, fault_every: period.map(n => n) },
-  }
-
+  plain = Film { ..film_of(seed, 30_000, max_chars), scene_length: 5000 }
+  film = limited(plain, ReadingLimits { min_duration }, period.map(n => n))
   silent = repeated(beats, 30_000).first_items(20)
   expect cues_of(silenced(film, silent)) == model_cues(film, silent)
 }
@@ -308,10 +281,6 @@ test "the dialogue starts again after a silence, wherever there's room for a wor
     spoke_until = cues.last_where(cue => cue.end <= from)?.end else 0
     expect from <= spoke_until + 2000 or cues.any(cue => cue.start == from)
   }
-}
-
-fn bare_words(cue: Cue) -> List<Text> {
-  cue.caption.lines.join(" ").words().map(word => word.trim_chars(ascii_set(",.?!")).lower_ascii())
 }
 
 test "however close the silences, no word is lost or moved until the film runs out" (
@@ -361,7 +330,7 @@ test "silences in the gaps change nothing, apart from waits, split sentences and
 
   var gaps = List<TimeRange>()
   for at, cue in early {
-    is_wait = silent.any(span => span.high == cue.start)
+    is_wait = silent.any(silence => silence.high == cue.start)
     is_in_split = sources.get(at - 1) == sources[at] and split.has(sources[at])
     if not is_wait and not is_in_split {
       gaps.push(TimeRange { low: early.get(at - 1)?.end else 0, high: cue.start })

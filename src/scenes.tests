@@ -1,4 +1,4 @@
-fn span(low: Ms, high: Ms) -> TimeRange { TimeRange { low, high } }
+import ./fixtures { span }
 
 test "scenes are put in order, and may touch or run past the end of the film" {
   schedule = Schedule([span(50, 200), span(0, 10)], [span(10, 50)], 100)

@@ -1,4 +1,4 @@
-fn span(low: Ms, high: Ms) -> TimeRange { TimeRange { low, high } }
+import ./fixtures { span }
 
 test "silences are put in order, and joined if they touch or overlap" {
   given = [span(90, 200), span(20, 30), span(0, 10), span(10, 19), span(25, 50), span(30, 40)]

@@ -22,7 +22,7 @@ fn Track.say(edit self, lines: [Str]) -> Bool {
   }
 
   var rng = random.new(1)
-  tempo = Tempo(edit rng, 60_000, Schedule([], [], 60_000))
+  tempo = Tempo(edit rng, 60_000, Schedule([], [], @limits.film_length))
   @add_after_waits(lines.map(line => Caption { lines: [line] }), tempo)
 }
 
