@@ -1,3 +1,4 @@
+import ./chart_reader { DrawnLine, lines_in }
 import ./fixtures { limited, marked, plain_film, silenced, span }
 import ./layout { Caption }
 import ./ranges { Pacing, RateRange, TimeRange }
@@ -33,24 +34,9 @@ fn uneven_cues() -> List<Cue> {
   [cue(0, 1000, "A b c d,"), cue(1500, 1700, "e f."), cue(4500, 6500, "G h.")]
 }
 
-// The points are written "x,y". A round stroke on a single point is a dot as wide as the stroke.
-data DrawnLine { points: List<Text>, round_stroke_width: Int }
-
-// The lines in the order that they're painted. The rate that counts pauses comes first.
+// The rate that counts pauses comes first.
 fn drawn_lines(film_length: ranges.Ms, cues: [Cue], max_cps: Cps? = none) -> List<DrawnLine> {
   lines_in(draw(film_lasting(film_length, max_cps), cues))
-}
-
-// With a color, it leaves out the other lines.
-fn lines_in(svg: Str, color: Str = "") -> List<DrawnLine> {
-  svg.lines().filter_map(line => {
-    (path, some(style)) = line.cut_text(`h0" fill="none" stroke="` + color) else return none
-    expect style.contains(`stroke-linecap="round"`)
-    DrawnLine {
-      points: (try path.cut_text(`d="M`).1).words().map(point => Text(point)),
-      round_stroke_width: try (try style.cut_text(`stroke-width="`).1).cut('"').0.to_int(),
-    }
-  })
 }
 
 type FewCues = Int where 1 <= it <= 6
@@ -207,11 +193,6 @@ test "a wait for a silence doesn't flatten the pauses" {
   expect svg.contains(`d="M114,490h0" fill="none" stroke="#7a3b8f"`)
 }
 
-fn coordinates(point: Str) -> (F64, F64) {
-  (x, some(y)) = point.cut(',') else panic("not a point")
-  (x.to_float() else panic("no x"), y.to_float() else panic("no y"))
-}
-
 // Even cues at a pace of their own, and then a silence that's over two pixels wide.
 data Talk { half_seconds: HalfSeconds, cue_count: CueCount, silent_ms: SilentMs }
 type HalfSeconds = Int where 1 <= it <= 4
@@ -258,7 +239,7 @@ test "each line has one piece between silences, which shows just the dialogue th
     expect not pieces.is_empty()
     piece = pieces.remove(0)
     expect (piece.round_stroke_width >= 8) == (piece.points.size == 1)
-    for (x, y) in piece.points.map(point => coordinates(point)) {
+    for (x, y) in piece.coordinates() {
       expect F64(spans[at].low) < (x - 64.0) * F64(time) / 1000.0 < F64(spans[at].high)
       expect (y - (bottom - height * (F64(talk.half_seconds) / 2.0).powi(power))).abs() < 0.1
     }

@@ -1,17 +1,9 @@
 // The chart that --chart saves.
 import server/scenarios { CommandResult, read_file, run_command }
+import ../chart_reader { lines_in }
 import ../main { key_header, steady_pace, with_tool }
 
 const three_panels: Str = embed "three_panels.svg"
-
-// The first and the last x of each measured line or dot. The film runs from x = 64 to 1064.
-fn read_line_ends(svg: Str) -> List<(F64, F64)> {
-  svg.lines().filter_map(line => {
-    (path, some(_)) = line.cut_text(`h0" fill="none"`) else return none
-    xs = (try path.cut_text(`d="M`).1).words().filter_map(point => point.cut(',').0.to_float())
-    (xs[0], xs[xs.size - 1])
-  })
-}
 
 test "the chart is saved, and leaves the track as it was" with scenarios {
   with_tool(() => {
@@ -39,12 +31,12 @@ test "a 20-second film's rate that counts pauses is a dot that can be seen" with
   with_tool(() => {
     expect run_command("--length 20s --chart pace.svg").exit_code == 0
     svg = read_file("pace.svg") else panic("no chart was saved")
-    (_, some(rest)) =
-      svg.cut_text(`h0" fill="none" stroke="#8fb3d9" stroke-width="`) else panic("no line")
-    expect rest.cut('"').0.to_int() is some(pixels) and pixels >= 8
+    [dot] = lines_in(svg, "#8fb3d9") else panic("not one line")
+    expect dot.round_stroke_width >= 8
   })
 }
 
+// Each passage is given by its first and last x. The film runs from x = 64 to 1064.
 test "the chart draws no dialogue in a silence" with scenarios {
   (arguments, passages) = each(
     (
@@ -59,9 +51,11 @@ test "the chart draws no dialogue in a silence" with scenarios {
 
   with_tool(() => {
     expect run_command("{arguments} --chart c.svg").exit_code == 0
-    lines = read_line_ends(read_file("c.svg") else panic("no chart was saved"))
-    counts =
-      passages.map(((from, to)) => lines.count(((first, last)) => from <= first and last <= to))
+    lines = lines_in(read_file("c.svg") else panic("no chart was saved"))
+    counts = passages.map(((from, to)) => {
+      lines.count(line => line.coordinates().all(((x, _)) => from <= x <= to))
+    })
+
     expect counts.sum() == lines.size and counts.all(count => count >= 2)
   })
 }
