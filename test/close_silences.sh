@@ -1,6 +1,7 @@
 #!/bin/sh
 # Leaves the longest film 4 seconds in every 18 for its dialogue, by 20,000 silences.
 set -eu
+. "$(dirname "$0")/each_cue.sh"
 
 pace() { "$PROGRAM" --seed 7 --length 99h59m59.999s "$@"; }
 
@@ -8,27 +9,16 @@ pace $(awk 'BEGIN { for (n = 0; n < 20000; n++) printf "--silent %ds..%ds\n", 18
   -o close.srt --chart close.svg
 pace -o plain.srt
 
-awk -v RS= -F '\n' '
-  function ms(stamp, part) {
-    split(stamp, part, /[:,]/)
-    return ((part[1] * 60 + part[2]) * 60 + part[3]) * 1000 + part[4]
-  }
-  function check(holds, rule) {
-    if (!holds) { print "cue " NR ": " rule; broken = 1; exit }
-  }
+each_cue close.srt '
   {
-    split($2, times, / --> /)
-    start = ms(times[1]); gap = start - end; end = ms(times[2]); n = int(start / 18000)
+    n = int(start / 18000)
     check(start >= 18000 * n + 14000 && end <= 18000 * (n + 1), "on screen during a silence")
     check(n == next_n || n == next_n - 1, "the stretch before it has no dialogue")
     check(mid_sentence ? gap <= 400 : gap >= 600, "the pause hides where a sentence ends")
-    mid_sentence = $NF !~ /[.?!]$/; next_n = n + 1
+    next_n = n + 1
   }
-  END {
-    if (!broken) check(next_n == 20000 && !mid_sentence, "the dialogue stops short")
-    exit broken
-  }
-' close.srt
+  END { check(next_n == 20000 && !mid_sentence, "the dialogue stops short") }
+'
 
 # The words are the same, up to the last few, where the film runs out.
 words() { grep '[a-zA-Z]' "$1" | tr -d '.,?!' | tr 'A-Z ' 'a-z\n'; }

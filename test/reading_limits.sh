@@ -1,27 +1,23 @@
 #!/bin/sh
 # Plays a reading-speed checker on the longest film, and compares what it flags with the key.
 set -eu
+. "$(dirname "$0")/each_cue.sh"
 
 pace() { "$PROGRAM" --seed 7 --length 99h59m59.999s "$@"; }
 limited() { pace --max-cps 17 --min-duration 833ms "$@"; }
 
 flag_cues() {
   echo cue,start_ms,end_ms,characters,cps,breaks
-  awk -v RS= -F '\n' '
-    function ms(stamp, part) {
-      split(stamp, part, /[:,]/)
-      return ((part[1] * 60 + part[2]) * 60 + part[3]) * 1000 + part[4]
-    }
+  each_cue "$1" '
     {
-      split($2, times, / --> /)
-      start = ms(times[1]); end = ms(times[2]); shown = end - start
+      shown = end - start
       characters = length($3) + length($4)
       breaks = characters * 1000 > 17 * shown ? "cps" : ""
       if (shown < 833) breaks = breaks ? "cps+duration" : "duration"
       cps = int((characters * 1000000 + shown - 1) / shown)
       if (breaks) printf "%d,%d,%d,%d,%d.%03d,%s\n", NR, start, end, characters, cps / 1000, cps % 1000, breaks
     }
-  ' "$1"
+  '
 }
 
 limited -o clean.srt --key clean.csv

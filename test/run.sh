@@ -1,6 +1,7 @@
 #!/bin/sh
 # Runs the built program, $PROGRAM, on the longest film that it allows. It starts in an empty folder.
 set -eu
+. "$(dirname "$0")/each_cue.sh"
 
 "$PROGRAM" --seed 7 --length 99h59m59.999s --chart first.svg -o first.srt
 "$PROGRAM" --seed 7 --length 99h59m59.999s --chart second.svg > second.srt
@@ -12,26 +13,13 @@ cmp first.svg second.svg
 [ "$(cksum < first.svg)" = "630605639 41778" ]
 
 # Checks the rules against the default options, reading the file a cue at a time.
-awk -v RS= -F '\n' '
-  function ms(stamp, part) {
-    split(stamp, part, /[:,]/)
-    return ((part[1] * 60 + part[2]) * 60 + part[3]) * 1000 + part[4]
-  }
-  function check(holds, rule) {
-    if (!holds) { print "cue " NR ": " rule; broken = 1; exit }
-  }
+each_cue first.srt '
   {
-    split($2, times, / --> /)
-    start = ms(times[1]); gap = start - end; end = ms(times[2])
     check($1 == NR, "wrong number")
     check(start < end && end < 360000000, "wrong times")
     check(NF == 3 || NF == 4, "wrong number of lines")
     check(length($3) <= 42 && length($4) <= 42, "a line is too long")
     check(mid_sentence ? gap >= 80 && gap <= 400 : gap >= 600 && gap <= 2400, "wrong pause")
-    mid_sentence = $NF !~ /[.?!]$/
   }
-  END {
-    if (!broken) check(end > 359996000 && !mid_sentence, "the dialogue stops short")
-    exit broken
-  }
-' first.srt
+  END { check(end > 359996000 && !mid_sentence, "the dialogue stops short") }
+'

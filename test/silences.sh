@@ -1,6 +1,7 @@
 #!/bin/sh
 # Gives the longest film 2000 silences, last first, and checks the track against them.
 set -eu
+. "$(dirname "$0")/each_cue.sh"
 
 pace() { "$PROGRAM" --seed 7 --length 99h59m59.999s --max-cps 17 --fault-every 3 "$@"; }
 
@@ -16,28 +17,15 @@ grep -q ">silent<" silent.svg
 # This sum is from before there were silences.
 [ "$(cat plain.srt plain.svg plain.csv | cksum)" = "460409476 8245926" ]
 
-awk -v RS= -F '\n' '
-  function ms(stamp, part) {
-    split(stamp, part, /[:,]/)
-    return ((part[1] * 60 + part[2]) * 60 + part[3]) * 1000 + part[4]
-  }
-  function check(holds, rule) {
-    if (!holds) { print "cue " NR ": " rule; broken = 1; exit }
-  }
+each_cue silent.srt '
   {
-    split($2, times, / --> /)
-    start = ms(times[1]); gap = start - end; end = ms(times[2])
     n = int(start / 180000); resumes = 180000 * n + (n % 2 ? 300 : 30000)
     check(start >= resumes && end <= 180000 * (n + 1), "on screen during a silence")
     check(mid_sentence ? gap >= 80 && gap < 600 : gap >= 600, "the pause hides where a sentence ends")
     check(gap <= (mid_sentence ? 400 : 2400) || start == resumes, "a long gap ends with no silence")
-    mid_sentence = $NF !~ /[.?!]$/
   }
-  END {
-    if (!broken) check(end > 359994000 && !mid_sentence, "the dialogue stops short")
-    exit broken
-  }
-' silent.srt
+  END { check(end > 359994000 && !mid_sentence, "the dialogue stops short") }
+'
 
 # The words are the same, up to the last few cues, where the film runs out.
 words() { grep '[a-zA-Z]' "$1"; }
