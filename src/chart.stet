@@ -189,10 +189,10 @@ const label_width = 34.0  // A narrower band has no room for its label.
 
 // How each kind of band is drawn. The name is its label. A silence may overlap a marked scene, so
 // it lets the scene show through, and its label is further from the top.
-table Band | color: Str | opacity: F64? | label_drop: F64 | least_width: F64 {
+table Band | color: Str | opacity: Str? | label_drop: F64 | least_width: F64 {
   busy     | "#fde6dc"  | none          | 14.0            | 0.0
   quiet    | "#e2f2e8"  | none          | 14.0            | 0.0
-  silent   | "#808080"  | 0.25          | 28.0            | 1.0
+  silent   | "#808080"  | "0.25"        | 28.0            | 1.0
 }
 
 table band_for(mood: Mood) -> Band {
@@ -205,15 +205,9 @@ fn draw_band(band: Band, span: TimeRange, scale: Scale) -> Html {
   band_width = max(scale.width(span), band.least_width)
   label = if band_width >= label_width { band.name } else { "" }
   """
-    {draw_box(band, left, scale.top, band_width, scale.bottom - scale.top)}
+    <rect x="{left}" y="{scale.top}" width="{band_width}" height="{scale.bottom - scale.top}" fill="{band.color}" fill-opacity="{band.opacity}"/>
     <text x="{tenths(left + band_width / 2.0)}" y="{scale.top + band.label_drop}" text-anchor="middle" font-size="12">{label}</text>
 
-    """
-}
-
-fn draw_box(band: Band, left: F64, top: F64, box_width: F64, height: F64) -> Html {
-  """
-    <rect x="{left}" y="{top}" width="{box_width}" height="{height}" fill="{band.color}" fill-opacity="{band.opacity}"/>
     """
 }
 
@@ -293,7 +287,9 @@ fn draw_legend_entry(swatch: Swatch, label: Str, slot: Int, scale: Scale) -> Htm
       <path d="M{left} {middle}h{swatch_width}" stroke="{color}" stroke-width="3"/>
       """
     :dashes => draw_dashes(left, middle, swatch_width)
-    :box(band) => draw_box(band, left, middle - swatch_height / 2.0, swatch_width, swatch_height)
+    :box(band) => """
+      <rect x="{left}" y="{middle - swatch_height / 2.0}" width="{swatch_width}" height="{swatch_height}" fill="{band.color}" fill-opacity="{band.opacity}"/>
+      """
   }
 
   """
